@@ -74,6 +74,27 @@ pub proof fn step_rule(circuit: Circuit, strand: Strand) {
   step_rule_so_far(circuit, strand, circuit.path.size)
 }
 
+// If two strands leave one peg, the wire came straight through it to each of them.
+pub proof fn fork_is_straight(circuit: Circuit, i: Int, j: Int) {
+  spec path = circuit.path
+
+  require 0 <= i < path.size and 0 <= j < path.size and i != j and path[i].from == path[j].from
+
+  claim path[before(path, i)].heading == path[i].heading
+  claim path[before(path, i)].to() == path[i].from
+
+  spec a = before(path, i)
+  spec b = before(path, j)
+  prove after(path, a) == i and after(path, b) == j
+  prove path[a].to() == path[i].from
+  prove path[b].to() == path[j].from
+  prove may_share_a_board(path, a, b)
+}
+
+pub spec fn before(path: [Strand], i: Int) -> Int {
+  if i == 0 { path.size - 1 } else { i - 1 }
+}
+
 pub spec fn rise(path: [Strand], strand: Strand) -> Int {
   laps(path, strand.right()) - laps(path, strand.left())
 }
