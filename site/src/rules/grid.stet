@@ -53,6 +53,14 @@ fn Peg.cell_right_of(self, heading: Heading) -> Cell {
 
 pub fn Cell.is_on(self, size: BoardSize) -> Bool { 0 <= @x < size and 0 <= @y < size }
 
+pub fn Cell.steps_to(self, other: Cell) -> Int { (@x - other.x).abs() + (@y - other.y).abs() }
+
+// The eight cells that share a side or a corner with this one.
+pub fn Cell.neighbors(self) -> List<Cell> {
+  offsets = [(0, -1), (1, 0), (0, 1), (-1, 0), (1, -1), (1, 1), (-1, 1), (-1, -1)]
+  offsets.map(((dx, dy)) => Cell { x: @x + dx, y: @y + dy })
+}
+
 // The strand along the given side of this cell that goes clockwise around it.
 pub fn Cell.side(self, side: Heading) -> Strand {
   from = match side {

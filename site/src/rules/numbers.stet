@@ -52,11 +52,15 @@ pub fn Numbers.call_for(self, strand: Strand) -> Bool {
 
 // Every strand that the numbers call for.
 pub fn Numbers.strands(self) -> List<Strand> {
+  claim every strand in result { @call_for(strand) and strand.from.is_on(@size) }
+
   var found = List<Strand>()
-  for from in grid.pegs(@size) {
-    for heading in Heading.all {
-      strand = Strand { from, heading }
-      if @call_for(strand) { found.push(strand) }
+  for y in 0..=@size {
+    for x in 0..=@size {
+      for heading in Heading.all {
+        strand = Strand { from: Peg { x, y }, heading }
+        if @call_for(strand) { found.push(strand) }
+      }
     }
   }
 
