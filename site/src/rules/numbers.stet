@@ -91,11 +91,15 @@ pub fn Numbers.next(self, strand: Strand) -> Strand? {
 // The closed loop that the numbers make through this strand, if they make one.
 pub fn Numbers.loop_from(self, start: Strand) -> List<Strand>? {
   claim if result is some(path) { @is_loop(path) and path[0] == start }
+  claim if result is some(path) {
+    every strand in path { @call_for(strand) }
+  }
 
   if not @call_for(start) { return none }
   var path: List<Strand> = [start]
   while path.size <= most_strands {
     invariant path.size > 0 and path[0] == start
+    invariant every strand in path { @call_for(strand) }
     invariant every i in 0..path.size - 1 { @next(path[i]) == path[i + 1] }
 
     next = try @next(path[path.size - 1])

@@ -13,6 +13,13 @@ pub spec fn Position.is_impossible(self) -> Bool {
   every circuit: Circuit { not @fits(circuit) }
 }
 
+// Whether what's known here is true of every circuit that fits the clues.
+pub spec fn Position.follows_from(self, clues: Position) -> Bool {
+  @numbers.size == clues.numbers.size and every circuit: Circuit {
+    if clues.fits(circuit) { @fits(circuit) }
+  }
+}
+
 pub fn Position.supposing(self, cell: Cell, number: Int) -> Position {
   require cell.is_on(@numbers.size)
   claim result.battery == @battery and result.numbers.size == @numbers.size

@@ -1,0 +1,70 @@
+// A puzzle can only be made by solving it, so each one has exactly one answer.
+import ./circuit { Circuit, laps }
+import ./deduction { Deduction, Technique, next_deduction }
+import ./grid { BoardSize, Cell, Strand }
+import ./numbers { Numbers, called_for_is_wire, loop_is_everything }
+import ./position { Position }
+
+pub type Puzzle {
+  pub readonly clues: Position,
+  pub readonly answer: Circuit,
+  // How the setter got from the clues to the answer.
+  pub readonly deductions: List<Deduction>,
+}
+  // The answer goes through the battery and agrees with every clue, and no other circuit does.
+  claim @clues.fits(@answer)
+  claim every circuit: Circuit {
+    if @clues.fits(circuit) { are_same_wire(circuit.path, @answer.path) }
+  }
+
+pub spec fn are_same_wire(a: [Strand], b: [Strand]) -> Bool {
+  (every strand in a { b.has(strand) }) and every strand in b { a.has(strand) }
+}
+
+// Returns none unless techniques up to `hardest` find every number, and so the whole wire.
+pub fn Puzzle.of(clues: Position, hardest: Technique) -> Puzzle? {
+  claim if result is some(puzzle) { puzzle.clues == clues }
+
+  var known = clues, deductions = List<Deduction>()
+  while not known.numbers.blanks().is_empty() {
+    invariant known.follows_from(clues)
+
+    found = try next_deduction(known, hardest)
+    known = known.supposing(found.survey.cell, found.number)
+    deductions.push(found)
+  }
+
+  path = try known.numbers.loop_from(clues.battery)
+  answer = try Circuit.of(clues.numbers.size, path)
+  if not agree(clues.numbers, answer) { return none }
+  prove every circuit: Circuit {
+    if clues.fits(circuit) { are_same_wire(circuit.path, path) }
+  } by {
+    loop_is_everything(known.numbers, circuit, path)
+    prove every strand in path { circuit.path.has(strand) } by {
+      called_for_is_wire(known.numbers, circuit, strand)
+    }
+  }
+
+  Puzzle { clues, answer, deductions }
+}
+
+fn agree(numbers: Numbers, circuit: Circuit) -> Bool {
+  require numbers.size == circuit.size
+  claim if result { numbers.fit(circuit) }
+
+  for y in 0..numbers.size {
+    for x in 0..numbers.size {
+      cell = Cell { x, y }
+      if numbers.at(cell) is some(number) and number != laps(circuit.path, cell) { return false }
+    }
+  }
+
+  true
+}
+
+pub fn Puzzle.size(self) -> BoardSize { @clues.numbers.size }
+
+pub fn Puzzle.count_uses(self, technique: Technique) -> Int {
+  @deductions.count(found => found.technique == technique)
+}
