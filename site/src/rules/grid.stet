@@ -2,7 +2,10 @@
 // counted from the top left, so y grows downward, and a cell shares its x and y with the peg at its
 // top left corner.
 
-pub const largest_board = 8
+pub const largest_board = 7
+
+// No puzzle has a number further from zero than this.
+pub const most_laps = 3
 
 // How many cells there are along each side.
 pub type BoardSize = Int where 1 <= it <= largest_board
