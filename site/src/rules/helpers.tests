@@ -1,4 +1,8 @@
 import ./grid { Heading, Peg, Strand }
+import ./numbers { Numbers }
+import ./position { Position }
+import ./puzzle { Puzzle }
+import ./sketch { Sketch }
 
 // The strands that leave the peg at (x, y) and follow compass letters, as in "ESWN".
 pub fn walk(x: Int, y: Int, letters: Str) -> List<Strand> {
@@ -17,4 +21,16 @@ pub fn walk(x: Int, y: Int, letters: Str) -> List<Strand> {
   }
 
   path
+}
+
+// The puzzle with these rows of clues, and its battery along the top of the first cell.
+pub fn puzzle_of(rows: Str) -> Puzzle {
+  clues = Position { numbers: Numbers.written(rows), battery: walk(0, 0, "E")[0] }
+  Puzzle.of(clues, :look_ahead) else panic("the test's puzzle has no single answer")
+}
+
+pub fn sketch_of(puzzle: Puzzle, strands: [Strand]) -> Sketch {
+  var sketch = Sketch(puzzle.clues)
+  for strand in strands { sketch.lay(strand) }
+  sketch
 }
