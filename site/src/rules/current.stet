@@ -1,0 +1,40 @@
+// Where the current goes in wire that may be unfinished.
+import ./grid { Heading, Peg, Strand }
+import ./sketch { Sketch }
+
+pub fn leaving(sketch: Sketch, peg: Peg) -> List<Strand> {
+  Heading.all
+    .map(heading => Strand { from: peg, heading })
+    .filter(strand => sketch.strands.has(strand))
+}
+
+pub fn arriving(sketch: Sketch, peg: Peg) -> List<Strand> {
+  Heading.all
+    .map(heading => Strand { from: peg, heading }.reversed())
+    .filter(strand => sketch.strands.has(strand))
+}
+
+// The current goes straight on if it can, and turns only at a peg that it has to itself.
+pub fn next(sketch: Sketch, strand: Strand) -> Strand? {
+  peg = strand.to()
+  straight_on = Strand { from: peg, heading: strand.heading }
+  if sketch.strands.has(straight_on) { return straight_on }
+  [turn] = leaving(sketch, peg) else return none
+  if arriving(sketch, peg).size == 1 { turn } else { none }
+}
+
+pub data Run { path: List<Strand>, is_closed: Bool }
+
+// Follows the current until it stops or comes back. No two strands lead to the same one, so it can
+// only come back to where it started.
+pub fn follow(sketch: Sketch, start: Strand) -> Run {
+  var path: List<Strand> = [start]
+  while next(sketch, path[path.size - 1]) is some(strand) {
+    if strand == start { return Run { path, is_closed: true } }
+    path.push(strand)
+  }
+
+  Run { path, is_closed: false }
+}
+
+pub fn from_battery(sketch: Sketch) -> Run { follow(sketch, sketch.clues.battery) }

@@ -1,0 +1,72 @@
+text {
+  text-anchor: middle;
+  dominant-baseline: central;
+}
+
+/* Clockwise laps are warm and counterclockwise laps are cool. More laps are brighter. */
+.cell { --tint: #ffffff05; --ink: #b9c4c0; }
+.cell[data-laps="0"] { --tint: #ffffff12; }
+.cell[data-laps="1"] { --tint: #4d3f22; --ink: #ffe2a8; }
+.cell[data-laps="2"] { --tint: #7a5a1e; --ink: #fff0cc; }
+.cell[data-laps="3"] { --tint: #9a6a12; --ink: #fffaf0; }
+.cell[data-laps="-1"] { --tint: #1b4459; --ink: #b5e6ff; }
+.cell[data-laps="-2"] { --tint: #1e618a; --ink: #dcf3ff; }
+.cell[data-laps="-3"] { --tint: #2373b4; --ink: #f2fbff; }
+
+.cell rect {
+  fill: var(--tint);
+  stroke: #ffffff10;
+  transition: fill 0.25s;
+}
+
+.cell text {
+  fill: var(--ink);
+  font: 700 40px var(--font-heading);
+}
+
+.cell.penciled rect { fill-opacity: 0.55; }
+.cell.penciled text { font: italic 400 38px var(--font-sans); }
+
+.peg {
+  fill: #c9b27a;
+  stroke: #0008;
+  stroke-width: 2;
+}
+
+.coordinates text {
+  fill: #8b9d97;
+  font-size: 15px;
+}
+
+.copper { --core: #d9803f; --shine: #ffd9ae; }
+.copper.dull { --core: #8f6248; --shine: #bd9a80; }
+
+.copper path {
+  fill: none;
+  stroke-linecap: round;
+  stroke-linejoin: round;
+}
+
+.copper.bridge path { stroke-linecap: butt; }
+.copper .shadow { stroke: #0007; stroke-width: 24; }
+.copper.bridge .shadow { stroke: var(--board); stroke-width: 27; stroke-dasharray: 0 11 22 11; }
+.copper .rim { stroke: #57260d; stroke-width: 15; }
+.copper .core { stroke: var(--core); stroke-width: 11; }
+.copper .shine { stroke: var(--shine); stroke-width: 2.5; translate: -1.5px -1.5px; }
+
+.arrow {
+  fill: #ffd9ae;
+  stroke: #57260d;
+  stroke-width: 2;
+  stroke-linejoin: round;
+}
+
+.arrow.dull { fill: #bd9a80; }
+
+.battery .terminal { fill: #e8e4da; stroke: #000a; stroke-width: 2; }
+.battery .case { fill: #20262b; stroke: #cfd6d8; stroke-width: 2; }
+.battery .cap { fill: #f2b544; }
+.battery .gleam { fill: #fff4; }
+.battery .plus, .battery .flow { fill: none; stroke-width: 3.5; stroke-linecap: round; stroke-linejoin: round; }
+.battery .plus { stroke: #20262b; }
+.battery .flow { stroke: #cfd6d8; }

@@ -1,0 +1,81 @@
+// The things that lie on the board.
+import ../rules/current
+import ../rules/grid { BoardSize, Cell, Strand }
+import ../rules/sketch { Sketch }
+import ../words
+import ./shapes { pitch }
+
+// The cells, tinted by their numbers, and the pegs between them.
+pub view Cells(sketch: Sketch) {
+  live numbers = sketch.numbers()
+
+  for cell in grid.cells(@numbers.size) key cell {
+    number = @numbers.at(cell)
+    <g
+      class="cell"
+      class.penciled={sketch.notes.has(cell)}
+      data-cell={words.cell_name(cell)}
+      data-laps={number}
+      transform={shapes.middle_of(cell)}
+    >
+      <rect x="-47" y="-47" width="94" height="94" rx="14"/>
+      if number is some(laps) { <text>{words.signed(laps)}</text> }
+    </g>
+  }
+  for peg in grid.pegs(@numbers.size) key peg {
+    if current.leaving(sketch, peg).is_empty() {
+      <circle class="peg" cx={peg.x * pitch} cy={peg.y * pitch} r="6"/>
+    }
+  }
+}
+
+pub view Coordinates(size: BoardSize) {
+  <g class="coordinates">
+    for i in 0..size {
+      <text x={i * pitch + pitch / 2} y="-36">{words.column(i)}</text>
+      <text x="-36" y={i * pitch + pitch / 2}>"{i + 1}"</text>
+    }
+  </g>
+}
+
+// Wire shines if the battery's current reaches it, and is dull otherwise.
+pub view Wire(sketch: Sketch) {
+  live bright = current.from_battery(sketch).path
+  live dull = sketch.strands.keys().filter(strand => not @bright.has(strand))
+
+  <Copper outline={shapes.wire(sketch, @dull)} is_dull={true}/>
+  <Copper outline={shapes.wire(sketch, @bright)}/>
+  <Copper outline={shapes.bridges(sketch, @dull)} is_dull={true} is_bridge={true}/>
+  <Copper outline={shapes.bridges(sketch, @bright)} is_bridge={true}/>
+  for strand in sketch.strands.keys() key strand {
+    if strand != sketch.clues.battery {
+      <path
+        class="arrow"
+        class.dull={not @bright.has(strand)}
+        d="M-9 -13L13 0L-9 13L-4 0Z"
+        transform={shapes.onto(strand)}
+      />
+    }
+  }
+}
+
+view Copper(outline: Str, is_dull: Bool = false, is_bridge: Bool = false) {
+  <g class="copper" class.dull={is_dull} class.bridge={is_bridge}>
+    <path class="shadow" d={outline}/>
+    <path class="rim" d={outline}/>
+    <path class="core" d={outline}/>
+    <path class="shine" d={outline}/>
+  </g>
+}
+
+// The current leaves by the end that's marked with a plus.
+pub view Battery(strand: Strand) {
+  <g class="battery" transform={shapes.onto(strand)}>
+    <rect class="terminal" x="24" y="-8" width="11" height="16" rx="3"/>
+    <rect class="case" x="-31" y="-17" width="60" height="34" rx="6"/>
+    <path class="cap" d="M4 -16H23Q28 -16 28 -11V11Q28 16 23 16H4Z"/>
+    <rect class="gleam" x="-27" y="-12" width="52" height="4" rx="2"/>
+    <path class="plus" d="M10 1H22M16 -5V7"/>
+    <path class="flow" d="M-19 -5L-11 1L-19 7"/>
+  </g>
+}
