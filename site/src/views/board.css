@@ -10,4 +10,32 @@ svg {
   width: 100%;
   border-radius: 20px;
   user-select: none;
+  touch-action: none;
+  cursor: crosshair;
+}
+
+svg.is-solved {
+  touch-action: auto;
+  cursor: default;
+}
+
+.hovered, .slack { stroke-linecap: round; }
+.hovered { stroke: #ffd9ae44; stroke-width: 13; }
+.slack { stroke: #ffc48a; stroke-width: 7; }
+.tip { fill: #fff3d6; }
+
+.halo {
+  fill: #ffc46b;
+  opacity: 0.3;
+  transform-box: fill-box;
+  transform-origin: center;
+  animation: glow 1.1s ease-in-out infinite alternate;
+}
+
+@keyframes glow {
+  from { scale: 0.7; opacity: 0.6; }
+}
+
+@media (prefers-reduced-motion: reduce) {
+  .halo { animation: none; }
 }

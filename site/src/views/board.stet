@@ -1,23 +1,66 @@
 // The board that's played on.
-import ../rules/sketch { Sketch }
+import ../game
+import ../pointing { Spot, Target }
+import ../rules/current
 import ./parts { Battery, Cells, Coordinates, Wire }
-import ./shapes { margin }
+import ./shapes { margin, pitch }
 
-pub view Board(sketch: Sketch) {
-  live size = sketch.clues.numbers.size
-  live extent = shapes.extent(@size)
+live extent = shapes.extent(game.puzzle.size())
+
+fn spot_of(event: PointerEvent) -> Spot {
+  scale = F64(@extent) / event.width
+  Spot {
+    x: (event.x * scale - F64(margin)) / F64(pitch),
+    y: (event.y * scale - F64(margin)) / F64(pitch),
+  }
+}
+
+pub view Board() {
+  var hovered: Target? = none
 
   <div class="frame">
     <svg
       id="board"
+      class.is-solved={game.is_solved}
       viewBox="{-margin} {-margin} {@extent} {@extent}"
       role="img"
       aria-label="The board"
+      on.pointerdown={if event.button == 0 { game.press(event.id, spot_of(event)) }}
+      on.pointermove={
+        game.drag(event.id, spot_of(event))
+        @hovered = if event.touch { none } else { spot_of(event).target(game.puzzle.size()) }
+      }
+      on.pointerup={game.release(event.id)}
+      on.pointercancel={game.cancel(event.id)}
+      on.pointerleave={@hovered = none}
     >
-      <Coordinates size={@size}/>
-      <Cells sketch={sketch}/>
-      <Wire sketch={sketch}/>
-      <Battery strand={sketch.clues.battery}/>
+      <Coordinates size={game.puzzle.size()}/>
+      <Cells sketch={game.sketch}/>
+      if game.grip is none and not game.is_solved and @hovered is some(:edge(strand)) {
+        <path class="hovered" d="M-34 0H34" transform={shapes.onto(strand)}/>
+      }
+      <Wire sketch={game.sketch}/>
+      <Battery strand={game.puzzle.clues.battery}/>
+      <Tip/>
     </svg>
   </div>
+}
+
+// The end of the wire: in the player's hand during a drag, and otherwise where the current stops.
+view Tip() {
+  live run = current.from_battery(game.sketch)
+
+  if game.grip is some(grip) and grip.peg is some(peg) {
+    hand = grip.at.within(game.puzzle.size())
+    <line
+      class="slack"
+      x1={peg.x * pitch}
+      y1={peg.y * pitch}
+      x2={hand.x * F64(pitch)}
+      y2={hand.y * F64(pitch)}
+    />
+  } else if not @run.is_closed and @run.path.last() is some(last) {
+    <circle class="halo" cx={last.to().x * pitch} cy={last.to().y * pitch} r="20"/>
+    <circle class="tip" cx={last.to().x * pitch} cy={last.to().y * pitch} r="9"/>
+  }
 }

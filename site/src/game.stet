@@ -1,0 +1,87 @@
+// The puzzle that's being played, and every way to change the player's sketch of it.
+import extra/undo
+import ./lessons
+import ./pointing { Spot }
+import ./rules/grid { Peg, Strand }
+import ./rules/sketch { Sketch }
+
+pub var puzzle = lessons.all[0].puzzle()
+pub var sketch = Sketch(@puzzle.clues)
+pub var history = undo.History<Sketch>.new()
+
+// A pointer that's down on the board. It has a peg once it has moved far enough to be a drag.
+pub data Grip { pointer: Int, start: Spot, at: Spot, peg: Peg? = none, before: Sketch }
+pub var grip: Grip? = none
+
+pub live is_solved = @sketch.solves(@puzzle)
+
+pub fn press(pointer: Int, at: Spot) {
+  if @is_solved or (@grip is some(grip) and grip.pointer != pointer) { return }
+  let_go()
+  @grip = Grip { pointer, start: at, at, before: @sketch }
+}
+
+pub fn drag(pointer: Int, at: Spot) {
+  held = @grip else return
+  if held.pointer != pointer or (held.peg is none and not at.is_a_drag_from(held.start)) { return }
+  var peg = held.peg else held.start.nearest_peg(@puzzle.size())
+  while at.step_from(peg, @puzzle.size()) is some(strand) {
+    @sketch.pull(strand)
+    peg = strand.to()
+
+    // The drag ends here, so that a hand that overshoots can't spoil the finished circuit.
+    if @sketch.solves(@puzzle) { return let_go() }
+  }
+
+  @grip = Grip { ..held, at, peg }
+}
+
+pub fn release(pointer: Int) {
+  held = @grip else return
+  if held.pointer != pointer { return }
+  let_go()
+  if held.peg is not none { return }
+  match held.start.target(@puzzle.size()) {
+    some(:edge(strand)) => cycle(strand)
+    else => {}
+  }
+}
+
+// The browser has taken the pointer away, so this is no click, but any wire that it laid stays.
+pub fn cancel(pointer: Int) {
+  if @grip is some(grip) and grip.pointer == pointer { let_go() }
+}
+
+// Ends any drag. All that it laid is one step for Undo.
+fn let_go() {
+  held = @grip else return
+  @grip = none
+  finish_step(held.before)
+}
+
+fn finish_step(before: Sketch) {
+  if @sketch != before { @history.record(before) }
+}
+
+fn change(make_change: fn(edit Sketch)) {
+  let_go()
+  var changed = @sketch
+  make_change(edit changed)
+  finish_step(replace(edit @sketch, changed))
+}
+
+pub fn cycle(strand: Strand) {
+  if not @is_solved { change(it => it.cycle(strand)) }
+}
+
+pub fn start_over() { change(it => it = Sketch(it.clues)) }
+
+pub fn undo_step() {
+  let_go()
+  @history.undo(edit @sketch)
+}
+
+pub fn redo_step() {
+  let_go()
+  @history.redo(edit @sketch)
+}

@@ -1,0 +1,77 @@
+import test_tabs { css, open_tab }
+import ./player { begin_drag, click_at, draw, point, shows_wire }
+import ./rules/helpers { walk }
+
+with test_tabs
+
+test "a drag lays wire in its direction, and dragging back winds it in" {
+  tab = open_tab("/")
+  draw(tab, 1, 0, "ESE")
+  expect shows_wire(tab, walk(1, 0, "ESE"))
+  expect tab.attribute(css("#board .copper:not(.dull):not(.bridge) .core"), "d")
+    == "M0 0L100 0M100 0L176 0Q200 0 200 24M200 24L200 76Q200 100 224 100M224 100L300 100"
+  expect tab.count(css("#board .tip[cx='300'][cy='100']")) == 1
+  draw(tab, 3, 1, "WN")
+  expect shows_wire(tab, walk(1, 0, "E"))
+}
+
+test "a quick drag fills in the pegs that it skips, and stops at the board's edge" {
+  tab = open_tab("/")
+  point(tab, 0.1, 2.1)
+  tab.pointer_down()
+  point(tab, 5.0, 1.9)
+  tab.pointer_up()
+  expect shows_wire(tab, walk(0, 2, "EEE"))
+  expect tab.count(css("#board .arrow.dull")) == 3
+}
+
+test "clicking an edge cycles its strand, and the battery can't be moved" {
+  tab = open_tab("/")
+  click_at(tab, 2.1, 1.5)
+  expect shows_wire(tab, walk(2, 1, "S"))
+  click_at(tab, 2.1, 1.5)
+  expect shows_wire(tab, walk(2, 2, "N"))
+  click_at(tab, 2.1, 1.5)
+  click_at(tab, 0.5, 0.0)
+  draw(tab, 1, 0, "W")
+  expect shows_wire(tab, [])
+  expect tab.count(css("#board .tip[cx='100'][cy='0']")) == 1
+}
+
+test "each drag is one step to undo, and so is starting over" {
+  tab = open_tab("/")
+  draw(tab, 1, 0, "EW")
+  expect tab.is_disabled("Undo") and tab.is_disabled("Start over")
+  draw(tab, 1, 0, "ES")
+  draw(tab, 2, 1, "ES")
+  tab.click("Start over")
+  expect shows_wire(tab, [])
+  tab.click("Undo")
+  tab.click("Undo")
+  expect shows_wire(tab, walk(1, 0, "ES"))
+  tab.click("Redo")
+  expect shows_wire(tab, walk(1, 0, "ESES"))
+}
+
+test "a hand that overshoots doesn't spoil the finished circuit" {
+  tab = open_tab("/")
+  draw(tab, 1, 0, "ESESSWWNWNNSE")
+  click_at(tab, 1.5, 1.0)
+  expect shows_wire(tab, walk(1, 0, "ESESSWWNWNN"))
+}
+
+test "a second finger is ignored, and an interrupted drag keeps its wire" {
+  tab = open_tab("/")
+  board = css("#board")
+  tab.finger_down(board, 100.0, 0.0)
+  tab.finger_move(board, 200.0, 0.0)
+  tab.finger_down(board, 50.0, 300.0, finger: 2)
+  tab.finger_move(board, 200.0, 300.0, finger: 2)
+  tab.finger_up(finger: 2)
+  tab.finger_move(board, 200.0, 100.0)
+  tab.cancel_touch()
+  expect shows_wire(tab, walk(1, 0, "ES"))
+  expect tab.count(css("#board .slack")) == 0
+  tab.click("Undo")
+  expect shows_wire(tab, [])
+}

@@ -1,0 +1,43 @@
+// Steps that a player takes, and ways to read the board back, for the page's tests.
+import test_tabs { BrowserTab, css }
+import ./rules/grid { Strand }
+import ./rules/helpers { walk }
+
+// Moves the pointer to a place that's measured in cells.
+pub fn point(tab: BrowserTab, x: F64, y: F64) { tab.point_at(css("#board"), x * 100.0, y * 100.0) }
+
+pub fn click_at(tab: BrowserTab, x: F64, y: F64) {
+  point(tab, x, y)
+  tab.pointer_down()
+  tab.pointer_up()
+}
+
+// Presses at a peg and follows compass letters, without letting go.
+pub fn begin_drag(tab: BrowserTab, x: Int, y: Int, letters: Str) {
+  point(tab, F64(x), F64(y))
+  tab.pointer_down()
+  for strand in walk(x, y, letters) { point(tab, F64(strand.to().x), F64(strand.to().y)) }
+}
+
+pub fn draw(tab: BrowserTab, x: Int, y: Int, letters: Str) {
+  begin_drag(tab, x, y, letters)
+  tab.pointer_up()
+}
+
+// Whether the board has an arrow on each of these strands, pointing its way, and no others.
+pub fn shows_wire(tab: BrowserTab, strands: [Strand]) -> Bool {
+  tab.count(css("#board .arrow")) == strands.size
+    and strands.all(strand => has_mark(tab, ".arrow", strand))
+}
+
+pub fn has_mark(tab: BrowserTab, selector: Str, strand: Strand) -> Bool {
+  (x, y) = ((strand.from.x + strand.to().x) * 50, (strand.from.y + strand.to().y) * 50)
+  angle = match strand.heading {
+    :north => -90
+    :east => 0
+    :south => 90
+    :west => 180
+  }
+
+  tab.count(css("#board {selector}[transform='translate({x} {y}) rotate({angle})']")) == 1
+}
