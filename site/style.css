@@ -4,6 +4,7 @@
 
 :root {
   --font-heading: "Iowan Old Style", "Palatino Linotype", Palatino, "Liberation Serif", serif;
+  --font-size: 16px;
   --board: #13211f;
   --copper: #eda268;
 }
@@ -11,14 +12,50 @@
 body { background: #15110e; }
 
 .page {
+  /* The board is as large as it can be with its tools still in the window. */
+  --board-width: clamp(22rem, min(100dvh - 11.5rem, 100vw - 30rem), 50rem);
+  display: grid;
+  grid-template-columns: calc(var(--board-width) + 27rem);
+  place-content: start center;
+  gap: 1.25rem;
   min-height: 100dvh;
-  padding: 0 1.5rem 2rem;
+  padding: 0.9rem 1rem 1rem;
   background: radial-gradient(70rem 40rem at 35% 0%, #2d2017, #15110e 75%);
 }
 
-.masthead h1 {
-  color: var(--copper);
-  font-size: 1.6rem;
+.masthead {
+  display: flex;
+  flex-wrap: wrap;
+  align-items: center;
+  gap: 0 0.5rem;
 }
 
-main { max-width: 40rem; }
+.masthead h1 {
+  flex: 1;
+  margin: 0;
+  color: var(--copper);
+  font-size: 1.7rem;
+}
+
+main {
+  display: grid;
+  grid-template: "bench about" auto "bench notes" 1fr / var(--board-width) minmax(0, 1fr);
+  gap: 1.25rem 3rem;
+}
+
+.bench { grid-area: bench; }
+.about { grid-area: about; }
+.notes { grid-area: notes; }
+
+.bench, .about, .notes {
+  display: flex;
+  flex-direction: column;
+  gap: 1.25rem;
+}
+
+@media (width < 56rem) {
+  .page { grid-template-columns: minmax(0, 36rem); gap: 0.9rem; }
+  .masthead h1 { font-size: 1.35rem; }
+  main { grid-template: "about" "bench" "notes" / minmax(0, 1fr); gap: 1rem; }
+  .bench, .about { gap: 0.9rem; }
+}

@@ -1,12 +1,25 @@
+import site
 import ./views/board { Board }
+import ./views/shelves { Introduction, Picker, Shelves }
 import ./views/tools { Tools }
+
+const config = site.Config { base: "./" }
 
 view Page() {
   <div class="page dark">
-    <header class="masthead"><h1>"Turns of Copper Wire"</h1></header>
+    <header class="masthead">
+      <h1>"Turns of Copper Wire"</h1>
+      <Shelves/>
+    </header>
     <main>
-      <Board/>
-      <Tools/>
+      <div class="about">
+        <Picker/>
+        <Introduction/>
+      </div>
+      <div class="bench">
+        <Board/>
+        <Tools/>
+      </div>
     </main>
   </div>
 }

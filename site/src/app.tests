@@ -8,3 +8,25 @@ test "the page opens on the first lesson, with only its battery laid" {
   expect tab.attribute(css("#board .battery"), "transform") == "translate(50 0) rotate(0)"
   expect tab.count(css("#board .arrow")) == 0
 }
+
+test "the address names the puzzle, and Back returns to the one before" {
+  tab = open_tab("/?puzzle=no-such")
+  expect tab.address() == "/?puzzle=lesson-1"
+  tab.click("Spark")
+  expect tab.address() == "/?puzzle=spark-1"
+  expect tab.texts(css("#board .cell")).join(",") == ",,−1,,1,1,,1,1,,−1,,1,1,,1"
+  expect tab.has_text(css(".introduction"), "7 numbers are missing.")
+  tab.back()
+  expect tab.texts(css("h2")) == ["Lesson 1 One lap"]
+}
+
+test "the picker shows seven numbers at a time, as far as its shelf goes" {
+  tab = open_tab("/?puzzle=coil-7")
+  tab.click("Later puzzles")
+  expect tab.texts(css("h2")) == ["5 × 5 Coil no. 8"]
+  expect tab.texts(css(".picker a")) == ["", "8", "9", "10", "11", "12", "13", "14", ""]
+  tab.visit("/?puzzle=coil-9999")
+  expect tab.texts(css(".picker a")) == ["", "9997", "9998", "9999"]
+  tab.click("Lessons")
+  expect tab.texts(css(".picker a")) == ["1", "2", "3", "4", "5", "6", "7"]
+}

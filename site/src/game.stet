@@ -1,11 +1,13 @@
 // The puzzle that's being played, and every way to change the player's sketch of it.
+import router
 import extra/undo
-import ./lessons
+import ./catalog { Entry }
 import ./pointing { Spot }
 import ./rules/grid { Peg, Strand }
 import ./rules/sketch { Sketch }
 
-pub var puzzle = lessons.all[0].puzzle()
+pub var entry = in_address() else catalog.first
+pub var puzzle = @entry.puzzle()
 pub var sketch = Sketch(@puzzle.clues)
 pub var history = undo.History<Sketch>.new()
 
@@ -14,6 +16,24 @@ pub data Grip { pointer: Int, start: Spot, at: Spot, peg: Peg? = none, before: S
 pub var grip: Grip? = none
 
 pub live is_solved = @sketch.solves(@puzzle)
+
+fn in_address() -> Entry? { catalog.named(try router.query("puzzle")) }
+
+// The address always names the puzzle, so links, bookmarks and Back all work.
+task follow_address {
+  restart on router.url
+
+  wanted = in_address() else return router.replace("?puzzle={@entry.name()}")
+  if wanted != @entry { open(wanted) }
+}
+
+fn open(wanted: Entry) {
+  let_go()
+  @entry = wanted
+  @puzzle = wanted.puzzle()
+  @sketch = Sketch(@puzzle.clues)
+  @history.clear()
+}
 
 pub fn press(pointer: Int, at: Spot) {
   if @is_solved or (@grip is some(grip) and grip.pointer != pointer) { return }

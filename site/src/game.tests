@@ -75,3 +75,10 @@ test "a second finger is ignored, and an interrupted drag keeps its wire" {
   tab.click("Undo")
   expect shows_wire(tab, [])
 }
+
+test "Undo doesn't reach back into another puzzle" {
+  tab = open_tab("/")
+  draw(tab, 1, 0, "ES")
+  tab.click("Lesson 2")
+  expect shows_wire(tab, []) and tab.is_disabled("Undo")
+}

@@ -47,12 +47,16 @@ text {
   stroke-linejoin: round;
 }
 
-.copper.bridge path { stroke-linecap: butt; }
 .copper .shadow { stroke: #0007; stroke-width: 24; }
-.copper.bridge .shadow { stroke: var(--board); stroke-width: 27; stroke-dasharray: 0 11 22 11; }
 .copper .rim { stroke: #57260d; stroke-width: 15; }
 .copper .core { stroke: var(--core); stroke-width: 11; }
 .copper .shine { stroke: var(--shine); stroke-width: 2.5; translate: -1.5px -1.5px; }
+
+/* Each layer of a bridge overhangs the one below it, so that no seam shows. */
+.copper.bridge path { stroke-linecap: butt; }
+.copper.bridge .shadow { stroke: #0b1413; stroke-dasharray: 0 10 24 10; }
+.copper.bridge .rim { stroke-dasharray: 0 7 30 7; }
+.copper.bridge .core { stroke-dasharray: 0 4 36 4; }
 
 .arrow {
   fill: #ffd9ae;
