@@ -1,4 +1,5 @@
 import site
+import ./keys
 import ./views/board { Board }
 import ./views/shelves { Introduction, Picker, Shelves }
 import ./views/tools { Tools }
@@ -6,7 +7,7 @@ import ./views/tools { Tools }
 const config = site.Config { base: "./" }
 
 view Page() {
-  <div class="page dark">
+  <div class="page dark" on.keydown={keys.run_shortcut(event)}>
     <header class="masthead">
       <h1>"Turns of Copper Wire"</h1>
       <Shelves/>
@@ -16,7 +17,7 @@ view Page() {
         <Picker/>
         <Introduction/>
       </div>
-      <div class="bench">
+      <div class="bench" on.keydown={keys.steer(event)}>
         <Board/>
         <Tools/>
       </div>

@@ -3,19 +3,23 @@ import router
 import extra/undo
 import ./catalog { Entry }
 import ./pointing { Spot }
-import ./rules/grid { Peg, Strand }
-import ./rules/sketch { Sketch }
+import ./rules/grid { Cell, Heading, Peg, Strand }
+import ./rules/sketch { Note, Sketch }
 
 pub var entry = in_address() else catalog.first
 pub var puzzle = @entry.puzzle()
 pub var sketch = Sketch(@puzzle.clues)
 pub var history = undo.History<Sketch>.new()
+pub var selected: Cell? = none
 
 // A pointer that's down on the board. It has a peg once it has moved far enough to be a drag.
 pub data Grip { pointer: Int, start: Spot, at: Spot, peg: Peg? = none, before: Sketch }
 pub var grip: Grip? = none
 
 pub live is_solved = @sketch.solves(@puzzle)
+
+pub live can_pencil =
+  not @is_solved and @selected is some(cell) and @puzzle.clues.numbers.at(cell) is none
 
 fn in_address() -> Entry? { catalog.named(try router.query("puzzle")) }
 
@@ -33,6 +37,7 @@ fn open(wanted: Entry) {
   @puzzle = wanted.puzzle()
   @sketch = Sketch(@puzzle.clues)
   @history.clear()
+  @selected = none
 }
 
 pub fn press(pointer: Int, at: Spot) {
@@ -63,7 +68,8 @@ pub fn release(pointer: Int) {
   if held.peg is not none { return }
   match held.start.target(@puzzle.size()) {
     some(:edge(strand)) => cycle(strand)
-    else => {}
+    some(:cell(cell)) => @selected = cell
+    none => @selected = none
   }
 }
 
@@ -90,8 +96,21 @@ fn change(make_change: fn(edit Sketch)) {
   finish_step(replace(edit @sketch, changed))
 }
 
-pub fn cycle(strand: Strand) {
+fn cycle(strand: Strand) {
   if not @is_solved { change(it => it.cycle(strand)) }
+}
+
+pub fn cycle_side(side: Heading) {
+  if @selected is some(cell) { cycle(cell.side(side)) }
+}
+
+pub fn move_selection(heading: Heading) {
+  next = if @selected is some(cell) { cell.side(heading).left() } else { Cell { x: 0, y: 0 } }
+  if next.is_on(@puzzle.size()) { @selected = next }
+}
+
+pub fn pencil(note: Note?) {
+  if @can_pencil and @selected is some(cell) { change(it => it.pencil(cell, note)) }
 }
 
 pub fn start_over() { change(it => it = Sketch(it.clues)) }

@@ -1,5 +1,5 @@
 import test_tabs { css, open_tab }
-import ./player { begin_drag, click_at, draw, point, shows_wire }
+import ./player { begin_drag, click_at, draw, numbers_shown, point, shows_wire, write_in }
 import ./rules/helpers { walk }
 
 with test_tabs
@@ -81,4 +81,29 @@ test "Undo doesn't reach back into another puzzle" {
   draw(tab, 1, 0, "ES")
   tab.click("Lesson 2")
   expect shows_wire(tab, []) and tab.is_disabled("Undo")
+}
+
+test "the pad pencils in a blank cell, and leaves clues alone" {
+  tab = open_tab("/?puzzle=lesson-4")
+  expect tab.is_disabled("Pencil 1")
+  write_in(tab, 1, 0, "−2")
+  write_in(tab, 2, 1, "0")
+  expect numbers_shown(tab) == ". −2 −1 1 1 0 1 . −1"
+  expect tab.texts(css("#board .penciled")) == ["−2", "0"]
+  expect tab.texts(css(".pad [aria-pressed=true]")) == ["0"]
+  tab.click("Rub out")
+  expect numbers_shown(tab) == ". −2 −1 1 1 . 1 . −1"
+  click_at(tab, 0.5, 1.5)
+  expect tab.is_disabled("Pencil 1") and tab.is_disabled("Rub out")
+  tab.click("Undo")
+  expect numbers_shown(tab) == ". −2 −1 1 1 0 1 . −1"
+}
+
+test "Undo in the middle of a drag ends it, and takes it back" {
+  tab = open_tab("/")
+  begin_drag(tab, 1, 0, "ES")
+  tab.press("ctrl+z")
+  point(tab, 3.0, 1.0)
+  tab.pointer_up()
+  expect shows_wire(tab, [])
 }

@@ -41,3 +41,13 @@ pub fn has_mark(tab: BrowserTab, selector: Str, strand: Strand) -> Bool {
 
   tab.count(css("#board {selector}[transform='translate({x} {y}) rotate({angle})']")) == 1
 }
+
+// The board's numbers in reading order, with a dot for each blank.
+pub fn numbers_shown(tab: BrowserTab) -> Text {
+  tab.texts(css("#board .cell")).map(text => if text.is_empty() { "." } else { text }).join(" ")
+}
+
+pub fn write_in(tab: BrowserTab, x: Int, y: Int, number: Str) {
+  click_at(tab, F64(x) + 0.5, F64(y) + 0.5)
+  tab.click("Pencil {number}")
+}

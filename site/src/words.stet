@@ -1,5 +1,6 @@
 // How the page names numbers and places.
-import ./rules/grid { Cell }
+import ./rules/grid { Cell, Heading }
+import ./rules/sketch { Sketch }
 
 // A hyphen is too easy to miss in a cell, so this uses a true minus sign.
 pub fn signed(number: Int) -> Text {
@@ -9,3 +10,20 @@ pub fn signed(number: Int) -> Text {
 pub fn column(x: Int) -> Text { "ABCDEFG"[x..x + 1] }
 
 pub fn cell_name(cell: Cell) -> Text { "{column(cell.x)}{cell.y + 1}" }
+
+// What a screen reader says of a cell: its number, and the wire along its sides.
+pub fn describe_cell(sketch: Sketch, cell: Cell) -> Text {
+  kind = if sketch.notes.has(cell) { "penciled" } else { "clue" }
+  number = sketch.numbers().at(cell).map(number => "{kind} {signed(number)}") else "blank"
+  var text = "{cell_name(cell)}, {number}."
+  for side in Heading.all {
+    for strand in [cell.side(side), cell.side(side).reversed()] {
+      if sketch.strands.has(strand) {
+        what = if strand == sketch.clues.battery { "The battery" } else { "Wire" }
+        text += " {what} on its {side.name} side heads {strand.heading.name}."
+      }
+    }
+  }
+
+  text
+}

@@ -22,6 +22,7 @@ svg.is-solved {
 .hovered, .slack { stroke-linecap: round; }
 .hovered { stroke: #ffd9ae44; stroke-width: 13; }
 .slack { stroke: #ffc48a; stroke-width: 7; }
+.selected { fill: #ffffff12; stroke: #fff3d6; stroke-width: 3; }
 .tip { fill: #fff3d6; }
 
 .halo {

@@ -2,6 +2,7 @@
 import ../game
 import ../pointing { Spot, Target }
 import ../rules/current
+import ../words
 import ./parts { Battery, Cells, Coordinates, Wire }
 import ./shapes { margin, pitch }
 
@@ -23,8 +24,9 @@ pub view Board() {
       id="board"
       class.is-solved={game.is_solved}
       viewBox="{-margin} {-margin} {@extent} {@extent}"
-      role="img"
-      aria-label="The board"
+      role="application"
+      aria-label="The board. Arrow keys pick a cell, and with Shift they lay wire on its sides."
+      tabindex="0"
       on.pointerdown={if event.button == 0 { game.press(event.id, spot_of(event)) }}
       on.pointermove={
         game.drag(event.id, spot_of(event))
@@ -39,10 +41,24 @@ pub view Board() {
       if game.grip is none and not game.is_solved and @hovered is some(:edge(strand)) {
         <path class="hovered" d="M-34 0H34" transform={shapes.onto(strand)}/>
       }
+      if not game.is_solved and game.selected is some(cell) {
+        <rect
+          class="selected"
+          x="-40"
+          y="-40"
+          width="80"
+          height="80"
+          rx="11"
+          transform={shapes.middle_of(cell)}
+        />
+      }
       <Wire sketch={game.sketch}/>
       <Battery strand={game.puzzle.clues.battery}/>
       <Tip/>
     </svg>
+    <p class="sr-only" id="selection" aria-live="polite">
+      if game.selected is some(cell) { {words.describe_cell(game.sketch, cell)} }
+    </p>
   </div>
 }
 

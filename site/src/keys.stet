@@ -1,0 +1,51 @@
+// Playing from the keyboard.
+import widgets/shortcuts { Command }
+import ./game
+import ./rules/grid { Heading, most_laps }
+import ./rules/sketch { Note }
+import ./words
+
+type Action = pencil(Note?) | undo | redo
+
+const commands: List<Command<Action>> = pencil_commands() + [
+  Command { id: :pencil(none), label: "Rub out", keys: "backspace" },
+  Command { id: :pencil(none), label: "Rub out", keys: "delete" },
+  Command { id: :undo, label: "Undo", keys: "mod+z" },
+  Command { id: :redo, label: "Redo", keys: "mod+shift+z" },
+]
+
+fn pencil_commands() -> List<Command<Action>> {
+  var found = List<Command<Action>>()
+  for number in -most_laps..=most_laps {
+    keys = if number < 0 { "- {-number}" } else { "{number}" }
+    found.push(Command { id: :pencil(number), label: "Pencil {words.signed(number)}", keys })
+  }
+
+  found
+}
+
+var listener = shortcuts.Listener()
+
+pub fn run_shortcut(event: KeyEvent) {
+  action = @listener.press(event, commands) else return
+  match action {
+    :pencil(note) => game.pencil(note)
+    :undo => game.undo_step()
+    :redo => game.redo_step()
+  }
+}
+
+// The arrows aren't shortcuts, since away from the board they should scroll the page.
+pub fn steer(event: KeyEvent) {
+  if event.alt or event.ctrl or event.meta { return }
+  heading: Heading = match event.key {
+    "ArrowUp" => :north
+    "ArrowRight" => :east
+    "ArrowDown" => :south
+    "ArrowLeft" => :west
+    else => return
+  }
+
+  event.prevent_default()
+  if event.shift { game.cycle_side(heading) } else { game.move_selection(heading) }
+}

@@ -1,0 +1,26 @@
+import test_tabs { css, open_tab }
+import ./player { numbers_shown, shows_wire }
+import ./rules/helpers { walk }
+
+with test_tabs
+
+test "digits pencil in the picked cell, after a minus for a negative" {
+  tab = open_tab("/?puzzle=lesson-4")
+  tab.focus(css("#board"))
+  for key in ["right", "up", "2", "right", "-", "3", "down", "0", "right", "1"] { tab.press(key) }
+  expect numbers_shown(tab) == "2 −3 −1 1 1 1 1 . −1"
+  tab.press("backspace")
+  expect numbers_shown(tab) == "2 −3 −1 1 1 . 1 . −1"
+  for key in ["ctrl+z", "ctrl+z", "ctrl+z", "ctrl+shift+z"] { tab.press(key) }
+  expect numbers_shown(tab) == "2 −3 −1 1 1 . 1 . −1"
+}
+
+test "Shift and an arrow lay wire on that side of the picked cell, and it's read out" {
+  tab = open_tab("/")
+  tab.focus(css("#board"))
+  for key in ["down", "shift+left", "shift+down", "shift+down"] { tab.press(key) }
+  expect shows_wire(tab, walk(0, 1, "N") + walk(0, 1, "E"))
+  expect tab.texts(css("#selection")) == [
+    "A1, clue 1. The battery on its north side heads east. Wire on its south side heads east. Wire on its west side heads north.",
+  ]
+}
