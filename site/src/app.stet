@@ -2,6 +2,7 @@ import site
 import ./keys
 import ./views/board { Board }
 import ./views/shelves { Introduction, Picker, Shelves }
+import ./views/status { Status }
 import ./views/tools { Tools }
 
 const config = site.Config { base: "./" }
@@ -20,6 +21,9 @@ view Page() {
       <div class="bench" on.keydown={keys.steer(event)}>
         <Board/>
         <Tools/>
+      </div>
+      <div class="notes">
+        <Status/>
       </div>
     </main>
   </div>

@@ -4,6 +4,7 @@ import extra/undo
 import ./catalog { Entry }
 import ./pointing { Spot }
 import ./rules/grid { Cell, Heading, Peg, Strand }
+import ./rules/inspection
 import ./rules/sketch { Note, Sketch }
 
 pub var entry = in_address() else catalog.first
@@ -17,6 +18,8 @@ pub data Grip { pointer: Int, start: Spot, at: Spot, peg: Peg? = none, before: S
 pub var grip: Grip? = none
 
 pub live is_solved = @sketch.solves(@puzzle)
+
+pub live fault = inspection.inspect(@sketch)
 
 pub live can_pencil =
   not @is_solved and @selected is some(cell) and @puzzle.clues.numbers.at(cell) is none

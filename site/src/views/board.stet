@@ -3,6 +3,7 @@ import ../game
 import ../pointing { Spot, Target }
 import ../rules/current
 import ../words
+import ./faults { FaultMarks }
 import ./parts { Battery, Cells, Coordinates, Wire }
 import ./shapes { margin, pitch }
 
@@ -52,6 +53,7 @@ pub view Board() {
           transform={shapes.middle_of(cell)}
         />
       }
+      if game.fault is some(fault) { <FaultMarks sketch={game.sketch} fault={fault}/> }
       <Wire sketch={game.sketch}/>
       <Battery strand={game.puzzle.clues.battery}/>
       <Tip/>

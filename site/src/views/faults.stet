@@ -1,0 +1,53 @@
+// A fault in the sketch, as marks on the board and as a sentence.
+import ../rules/grid { Peg, Strand }
+import ../rules/inspection { Fault }
+import ../rules/sketch { Sketch }
+import ../words
+import ./shapes { pitch }
+
+// These go under the wire, so that they glow from behind it.
+pub view FaultMarks(sketch: Sketch, fault: Fault) {
+  match fault {
+    :collisions(pegs) => {
+      for peg in pegs key peg { <Spark peg={peg}/> }
+    }
+    :miscounts(miscounts) => {
+      for miscount in miscounts key miscount.cell {
+        <g
+          class="miscount"
+          data-cell={words.cell_name(miscount.cell)}
+          transform={shapes.middle_of(miscount.cell)}
+        >
+          <circle cx="23" cy="-23" r="15"/>
+          <text x="23" y="-23">{words.signed(miscount.laps)}</text>
+        </g>
+      }
+    }
+    :misfits(strands) | :cliffs(strands) => {
+      for strand in strands key strand { <WrongEdge strand={strand}/> }
+    }
+    :unreached(strands) => <path class="unreached" d={shapes.wire(sketch, strands)}/>
+  }
+}
+
+pub view Spark(peg: Peg) {
+  <path
+    class="spark"
+    d="M0 -26L8 -22L32 -32L22 -8L26 0L22 8L32 32L8 22L0 26L-8 22L-32 32L-22 8L-26 0L-22 -8L-32 -32L-8 -22Z"
+    transform="translate({peg.x * pitch} {peg.y * pitch})"
+  />
+}
+
+pub view WrongEdge(strand: Strand) {
+  <path class="wrong" d="M-30 0H30" transform={shapes.onto(strand)}/>
+}
+
+pub fn describe(fault: Fault) -> Text {
+  match fault {
+    :collisions(_) => "Strands run against each other at the red spark. Where wire meets wire, both have to go straight through."
+    :miscounts(miscounts) => "The circuit is closed, but it misses {miscounts.size.with_noun("clue", "clues")}. The red tags count the laps that it really makes."
+    :misfits(_) => "The wire that's marked in red doesn't fit. The number on the current's right has to be one more than the number on its left."
+    :cliffs(_) => "The numbers on either side of a red edge differ by more than one, and an edge carries only one strand."
+    :unreached(_) => "A loop has closed, and the current can't reach the wire that's marked in blue. It all has to be one circuit, so cross at a corner or take some up."
+  }
+}
