@@ -4,7 +4,7 @@ import extra/undo
 import ./catalog { Entry }
 import ./pointing { Spot }
 import ./rules/grid { Cell, Heading, Peg, Strand }
-import ./rules/inspection
+import ./rules/inspection { Fault }
 import ./rules/sketch { Note, Sketch }
 
 pub var entry = in_address() else catalog.first
@@ -19,7 +19,14 @@ pub var grip: Grip? = none
 
 pub live is_solved = @sketch.solves(@puzzle)
 
-pub live fault = inspection.inspect(@sketch)
+live is_dragging = @grip is some(grip) and grip.peg is not none
+
+// Wire closes a loop for a moment whenever it's dragged across itself at a corner, and that's no
+// mistake, so closed loops are judged only once the hand has let go.
+pub live fault: Fault? = match inspection.inspect(@sketch) {
+  some(:miscounts(_) | :unreached(_)) if @is_dragging => none
+  found => found
+}
 
 pub live can_pencil =
   not @is_solved and @selected is some(cell) and @puzzle.clues.numbers.at(cell) is none

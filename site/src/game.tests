@@ -57,7 +57,10 @@ test "a hand that overshoots doesn't spoil the finished circuit" {
   tab = open_tab("/")
   draw(tab, 1, 0, "ESESSWWNWNNSE")
   click_at(tab, 1.5, 1.0)
-  expect shows_wire(tab, walk(1, 0, "ESESSWWNWNN"))
+  expect tab.is_visible("It's alive!")
+  tab.click("Undo")
+  tab.click("Redo")
+  expect tab.is_visible("It's alive!")
 }
 
 test "a second finger is ignored, and an interrupted drag keeps its wire" {

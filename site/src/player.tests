@@ -51,3 +51,9 @@ pub fn write_in(tab: BrowserTab, x: Int, y: Int, number: Str) {
   click_at(tab, F64(x) + 0.5, F64(y) + 0.5)
   tab.click("Pencil {number}")
 }
+
+// Drags along a path of strands.
+pub fn trace_path(tab: BrowserTab, path: [Strand]) {
+  letters = path.map(strand => strand.heading.name[..1].upper_ascii()).join("")
+  draw(tab, path[0].from.x, path[0].from.y, letters)
+}

@@ -45,6 +45,11 @@ pub fn Circuit.of(size: BoardSize, path: [Strand]) -> Circuit? {
   Circuit { size, path }
 }
 
+// The wire visits a crossing twice, and any other peg once at most.
+pub fn Circuit.count_crossings(self) -> Int {
+  @path.size - Set.of(@path.map(strand => strand.from)).size
+}
+
 // How many times closed wire goes clockwise around a cell. Each lap passes once to the west of the
 // cell, heading north if it's clockwise and south if it isn't.
 pub fn laps(path: [Strand], cell: Cell) -> Int { path.sum(strand => passes(strand, cell)) }

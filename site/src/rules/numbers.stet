@@ -11,6 +11,12 @@ pub type Numbers { pub readonly size: BoardSize, slots: [Int?; most_cells] }
 
 pub fn Numbers.blank(size: BoardSize) -> Numbers { Numbers { size, slots: [none; most_cells] } }
 
+pub fn Numbers.of(circuit: Circuit) -> Numbers {
+  var numbers = Numbers.blank(circuit.size)
+  for cell in grid.cells(circuit.size) { numbers.set(cell, laps(circuit.path, cell)) }
+  numbers
+}
+
 // Reads rows that are written in the source, such as "1 . / 0 -1", where a dot is a missing number.
 pub fn Numbers.written(text: Str) -> Numbers {
   rows = text.split('/').list()

@@ -36,8 +36,7 @@ test "a puzzle crosses itself, and needs its level's technique and no harder one
   level = each(Level.all)
   number = each(7..=12)
   puzzle = set_puzzle(level, number)
-  path = puzzle.answer.path
-  expect Set.of(path.map(strand => strand.from)).size < path.size
+  expect puzzle.answer.count_crossings() > 0
   expect puzzle.count_uses(level.hardest) >= 2
   expect puzzle.deductions.all(found => Int(found.technique) <= Int(level.hardest))
 }

@@ -2,6 +2,7 @@
   background: radial-gradient(circle at 40% 25%, #1b2d2b, var(--board) 75%);
   border-radius: 20px;
   box-shadow: 0 0 0 1px #000, 0 0 0 5px #3a2a1c, 0 0 0 6px #5b432b, 0 24px 50px #000a;
+  transition: box-shadow 1s;
 }
 
 /* The drawing has to fill the element exactly, since the pointer's position is scaled by its width. */
@@ -12,6 +13,12 @@ svg {
   user-select: none;
   touch-action: none;
   cursor: crosshair;
+}
+
+svg:focus:not(:focus-visible) { outline: none; }
+
+.frame:has(.is-solved) {
+  box-shadow: 0 0 0 1px #000, 0 0 0 5px #7a4a20, 0 0 0 6px #eda268, 0 0 70px #ff9d3c55;
 }
 
 svg.is-solved {

@@ -4,7 +4,8 @@ import ../pointing { Spot, Target }
 import ../rules/current
 import ../words
 import ./faults { FaultMarks }
-import ./parts { Battery, Cells, Coordinates, Wire }
+import ./parts { Arrows, Battery, Cells, Coordinates, Pegs, Wire }
+import ./running { Running }
 import ./shapes { margin, pitch }
 
 live extent = shapes.extent(game.puzzle.size())
@@ -38,30 +39,34 @@ pub view Board() {
       on.pointerleave={@hovered = none}
     >
       <Coordinates size={game.puzzle.size()}/>
-      <Cells sketch={game.sketch}/>
-      if game.grip is none and not game.is_solved and @hovered is some(:edge(strand)) {
-        <path class="hovered" d="M-34 0H34" transform={shapes.onto(strand)}/>
+      if game.is_solved {
+        <Running sketch={game.sketch} circuit={game.puzzle.answer}/>
+      } else {
+        <Unfinished hovered={@hovered}/>
       }
-      if not game.is_solved and game.selected is some(cell) {
-        <rect
-          class="selected"
-          x="-40"
-          y="-40"
-          width="80"
-          height="80"
-          rx="11"
-          transform={shapes.middle_of(cell)}
-        />
-      }
-      if game.fault is some(fault) { <FaultMarks sketch={game.sketch} fault={fault}/> }
-      <Wire sketch={game.sketch}/>
-      <Battery strand={game.puzzle.clues.battery}/>
-      <Tip/>
     </svg>
     <p class="sr-only" id="selection" aria-live="polite">
       if game.selected is some(cell) { {words.describe_cell(game.sketch, cell)} }
     </p>
   </div>
+}
+
+view Unfinished(hovered: Target?) {
+  <Cells numbers={game.sketch.numbers()} clues={game.puzzle.clues.numbers}/>
+  <Pegs sketch={game.sketch}/>
+  if game.grip is none and hovered is some(:edge(strand)) {
+    <path class="hovered" d="M-34 0H34" transform={shapes.onto(strand)}/>
+  }
+  if game.selected is some(cell) {
+    <g transform={shapes.middle_of(cell)}>
+      <rect class="selected" x="-38" y="-38" width="76" height="76" rx="11"/>
+    </g>
+  }
+  if game.fault is some(fault) { <FaultMarks sketch={game.sketch} fault={fault}/> }
+  <Wire sketch={game.sketch}/>
+  <Arrows sketch={game.sketch}/>
+  <Battery strand={game.puzzle.clues.battery}/>
+  <Tip/>
 }
 
 // The end of the wire: in the player's hand during a drag, and otherwise where the current stops.

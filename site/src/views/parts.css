@@ -4,8 +4,8 @@ text {
 }
 
 /* Clockwise laps are warm and counterclockwise laps are cool. More laps are brighter. */
-.cell { --tint: #ffffff05; --ink: #b9c4c0; }
-.cell[data-laps="0"] { --tint: #ffffff12; }
+.cell { --tint: #ffffff06; --ink: #b9c4c0; }
+.cell[data-laps="0"] { --tint: #ffffff17; }
 .cell[data-laps="1"] { --tint: #4d3f22; --ink: #ffe2a8; }
 .cell[data-laps="2"] { --tint: #7a5a1e; --ink: #fff0cc; }
 .cell[data-laps="3"] { --tint: #9a6a12; --ink: #fffaf0; }
@@ -15,7 +15,7 @@ text {
 
 .cell rect {
   fill: var(--tint);
-  stroke: #ffffff10;
+  stroke: #ffffff1c;
   transition: fill 0.25s;
 }
 

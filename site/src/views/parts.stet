@@ -1,28 +1,31 @@
 // The things that lie on the board.
 import ../rules/current
 import ../rules/grid { BoardSize, Cell, Strand }
+import ../rules/numbers { Numbers }
 import ../rules/sketch { Sketch }
 import ../words
 import ./shapes { pitch }
 
-// The cells, tinted by their numbers, and the pegs between them.
-pub view Cells(sketch: Sketch) {
-  live numbers = sketch.numbers()
-
-  for cell in grid.cells(@numbers.size) key cell {
-    number = @numbers.at(cell)
+// The cells, tinted by their numbers. Those that aren't clues are drawn in pencil.
+pub view Cells(numbers: Numbers, clues: Numbers, has_labels: Bool = true) {
+  for cell in grid.cells(numbers.size) key cell {
+    number = numbers.at(cell)
     <g
       class="cell"
-      class.penciled={sketch.notes.has(cell)}
+      class.penciled={has_labels and number != clues.at(cell)}
       data-cell={words.cell_name(cell)}
       data-laps={number}
       transform={shapes.middle_of(cell)}
     >
       <rect x="-47" y="-47" width="94" height="94" rx="14"/>
-      if number is some(laps) { <text>{words.signed(laps)}</text> }
+      if has_labels and number is some(laps) { <text>{words.signed(laps)}</text> }
     </g>
   }
-  for peg in grid.pegs(@numbers.size) key peg {
+}
+
+// The pegs that no wire leaves. The others are hidden by the wire, which bends inside them.
+pub view Pegs(sketch: Sketch) {
+  for peg in grid.pegs(sketch.clues.numbers.size) key peg {
     if current.leaving(sketch, peg).is_empty() {
       <circle class="peg" cx={peg.x * pitch} cy={peg.y * pitch} r="6"/>
     }
@@ -47,6 +50,11 @@ pub view Wire(sketch: Sketch) {
   <Copper outline={shapes.wire(sketch, @bright)}/>
   <Copper outline={shapes.bridges(sketch, @dull)} is_dull={true} is_bridge={true}/>
   <Copper outline={shapes.bridges(sketch, @bright)} is_bridge={true}/>
+}
+
+pub view Arrows(sketch: Sketch) {
+  live bright = current.from_battery(sketch).path
+
   for strand in sketch.strands.keys() key strand {
     if strand != sketch.clues.battery {
       <path

@@ -11,4 +11,16 @@
   color: #ffd7d9;
 }
 
-p { margin: 0; }
+.status-line.is-solved {
+  display: grid;
+  justify-items: start;
+  gap: 0.6rem;
+  padding: 1.1rem 1.25rem 1.25rem;
+  border: 1px solid #eda26866;
+  border-radius: 14px;
+  background: #eda26814;
+  color: var(--foreground);
+}
+
+h3 { color: var(--copper); font-size: 1.5rem; }
+h3, p { margin: 0; }

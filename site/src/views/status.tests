@@ -1,5 +1,5 @@
 import test_tabs { css, open_tab }
-import ../player { draw, has_mark, write_in }
+import ../player { begin_drag, draw, has_mark, write_in }
 import ../rules/helpers { walk }
 
 with test_tabs
@@ -8,13 +8,14 @@ test "the status counts the strands that the current reaches" {
   tab = open_tab("/")
   draw(tab, 1, 0, "ES")
   draw(tab, 3, 3, "WWN")
-  expect tab.texts(css(".status-line"))
-    == ["The circuit is open. The current reaches 2 of your 5 strands."]
+  expect tab.texts(css(".status-line")) == ["The current reaches 2 of your 5 strands."]
 }
 
 test "a wrong circuit shows the laps that it really makes" {
   tab = open_tab("/?puzzle=lesson-2")
-  draw(tab, 1, 0, "EESSSWWNWNN")
+  begin_drag(tab, 1, 0, "EESSSWWNWNN")
+  expect tab.count(css(".miscount")) == 0
+  tab.pointer_up()
   expect tab.has_text(css(".status-line"), "it misses 4 clues.")
   expect tab.texts(css(".miscount")) == ["1", "1", "1", "1"]
   for name in ["C1", "C2", "B3", "C3"] { expect tab.count(css(".miscount[data-cell={name}]")) == 1 }
