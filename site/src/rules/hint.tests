@@ -1,0 +1,47 @@
+import random { Rng }
+import ./grid { Heading }
+import ./helpers { puzzle_of, sketch_of, walk }
+import ./setter { Level }
+
+test "mistakes are pointed out before anything is deduced" {
+  puzzle = puzzle_of(". . / . -1")
+  var sketch = sketch_of(puzzle, walk(0, 0, "S"))
+  expect next_hint(puzzle, sketch) == some(:wrong_strand(walk(0, 0, "S")[0]))
+  sketch.pencil(Cell { x: 1, y: 0 }, 1)
+  expect next_hint(puzzle, sketch) == some(:wrong_note(Cell { x: 1, y: 0 }))
+}
+
+test "the player's own wire gives the number across it" {
+  puzzle = puzzle_of(". . / . -1")
+  down = walk(1, 1, "S")
+  expect next_hint(puzzle, sketch_of(puzzle, down))
+    == some(:across(down[0], Cell { x: 0, y: 1 }, 0))
+}
+
+// A sketch with some numbers and strands that are right, and some that are put down at random.
+fn scribble(puzzle: Puzzle, edit rng: Rng) -> Sketch {
+  path = puzzle.answer.path
+  cells = grid.cells(puzzle.size())
+  var sketch = sketch_of(puzzle, rng.sample(path, rng.below(6)))
+  for cell in rng.sample(cells, rng.below(12)) { sketch.pencil(cell, laps(path, cell)) }
+  for cell in rng.sample(cells, rng.below(4)) {
+    sketch.pencil(cell, rng.between(-3, 3))
+    sketch.lay(cell.side(Heading.all[rng.below(4)]))
+  }
+
+  sketch
+}
+
+test "hints lead from any sketch to the answer, and lay only wire that the numbers call for" {
+  var rng = random.new(each(1..=8))
+  puzzle = setter.set_puzzle(each(Level.all), rng.between(1, 9999))
+  var sketch = scribble(puzzle, edit rng), count = 0
+  while next_hint(puzzle, sketch) is some(hint) {
+    if hint is :missing_strand(strand) { expect sketch.numbers().call_for(strand) }
+    hint.apply(edit sketch)
+    count += 1
+    expect count < 200
+  }
+
+  expect sketch.solves(puzzle)
+}
