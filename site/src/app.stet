@@ -1,5 +1,7 @@
 import site
+import ./game
 import ./keys
+import ./views/advice { HintCard }
 import ./views/board { Board }
 import ./views/shelves { Introduction, Picker, Shelves }
 import ./views/status { Status }
@@ -24,6 +26,7 @@ view Page() {
       </div>
       <div class="notes">
         <Status/>
+        if not game.is_solved { <HintCard/> }
       </div>
     </main>
   </div>

@@ -4,6 +4,7 @@ import extra/undo
 import ./catalog { Entry }
 import ./pointing { Spot }
 import ./rules/grid { Cell, Heading, Peg, Strand }
+import ./rules/hint { Hint }
 import ./rules/inspection { Fault }
 import ./rules/sketch { Note, Sketch }
 
@@ -122,6 +123,8 @@ pub fn move_selection(heading: Heading) {
 pub fn pencil(note: Note?) {
   if @can_pencil and @selected is some(cell) { change(it => it.pencil(cell, note)) }
 }
+
+pub fn follow_hint(hint: Hint) { change(it => hint.apply(edit it)) }
 
 pub fn start_over() { change(it => it = Sketch(it.clues)) }
 

@@ -1,17 +1,20 @@
 // Playing from the keyboard.
 import widgets/shortcuts { Command }
 import ./game
+import ./hints
 import ./rules/grid { Heading, most_laps }
 import ./rules/sketch { Note }
 import ./words
 
-type Action = pencil(Note?) | undo | redo
+type Action = pencil(Note?) | undo | redo | hint | close_hint
 
 const commands: List<Command<Action>> = pencil_commands() + [
   Command { id: :pencil(none), label: "Rub out", keys: "backspace" },
   Command { id: :pencil(none), label: "Rub out", keys: "delete" },
   Command { id: :undo, label: "Undo", keys: "mod+z" },
   Command { id: :redo, label: "Redo", keys: "mod+shift+z" },
+  Command { id: :hint, label: "Hint, and its next stage", keys: "h" },
+  Command { id: :close_hint, label: "Close the hint", keys: "escape" },
 ]
 
 fn pencil_commands() -> List<Command<Action>> {
@@ -32,6 +35,8 @@ pub fn run_shortcut(event: KeyEvent) {
     :pencil(note) => game.pencil(note)
     :undo => game.undo_step()
     :redo => game.redo_step()
+    :hint => hints.advance()
+    :close_hint => hints.dismiss()
   }
 }
 

@@ -3,6 +3,7 @@ import ../game
 import ../pointing { Spot, Target }
 import ../rules/current
 import ../words
+import ./advice { HintMarks }
 import ./faults { FaultMarks }
 import ./parts { Arrows, Battery, Cells, Coordinates, Pegs, Wire }
 import ./running { Running }
@@ -65,6 +66,7 @@ view Unfinished(hovered: Target?) {
   if game.fault is some(fault) { <FaultMarks sketch={game.sketch} fault={fault}/> }
   <Wire sketch={game.sketch}/>
   <Arrows sketch={game.sketch}/>
+  <HintMarks/>
   <Battery strand={game.puzzle.clues.battery}/>
   <Tip/>
 }

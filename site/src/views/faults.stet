@@ -33,7 +33,7 @@ pub view FaultMarks(sketch: Sketch, fault: Fault) {
 pub view Spark(peg: Peg) {
   <path
     class="spark"
-    d="M0 -26L8 -22L32 -32L22 -8L26 0L22 8L32 32L8 22L0 26L-8 22L-32 32L-22 8L-26 0L-22 -8L-32 -32L-8 -22Z"
+    d="M22 0 9 4 22 22 4 9 0 22 -4 9 -22 22 -9 4 -22 0 -9 -4 -22 -22 -4 -9 0 -22 4 -9 22 -22 9 -4Z"
     transform="translate({peg.x * pitch} {peg.y * pitch})"
   />
 }

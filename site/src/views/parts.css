@@ -33,10 +33,7 @@ text {
   stroke-width: 2;
 }
 
-.coordinates text {
-  fill: #8b9d97;
-  font-size: 15px;
-}
+.coordinates text { fill: #8b9d97; }
 
 .copper { --core: #d9803f; --shine: #ffd9ae; }
 .copper.dull { --core: #8f6248; --shine: #bd9a80; }

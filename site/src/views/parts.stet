@@ -33,7 +33,7 @@ pub view Pegs(sketch: Sketch) {
 }
 
 pub view Coordinates(size: BoardSize) {
-  <g class="coordinates">
+  <g class="coordinates" font-size={9 + 2 * size}>
     for i in 0..size {
       <text x={i * pitch + pitch / 2} y="-36">{words.column(i)}</text>
       <text x="-36" y={i * pitch + pitch / 2}>"{i + 1}"</text>

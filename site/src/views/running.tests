@@ -18,7 +18,7 @@ fn speeds(tab: BrowserTab, cells: [Str]) -> List<F64> {
 
 test "the magnets appear when the circuit closes, and spin at their cells' numbers" {
   tab = open_tab("/?puzzle=lesson-3")
-  tab.set_frame_rate(20)
+  tab.set_frame_rate(5)
   draw(tab, 1, 0, "ESSWNEESSWWWNN")
   expect tab.count(css("#board .magnet")) == 0
   draw(tab, 0, 1, "N")
@@ -31,7 +31,7 @@ test "the magnets appear when the circuit closes, and spin at their cells' numbe
 
 test "a negative magnet spins backward, whatever was penciled" {
   tab = open_tab("/?puzzle=lesson-4")
-  tab.set_frame_rate(20)
+  tab.set_frame_rate(5)
   write_in(tab, 0, 0, "−3")
   draw(tab, 1, 0, "SEENWSSSENWWSWNNN")
   expect tab.texts(css("#board .dial")) == ["1", "0", "−1", "1", "1", "0", "1", "0", "−1"]

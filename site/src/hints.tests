@@ -1,0 +1,62 @@
+import test_tabs { css, open_tab }
+import ./player { draw, has_mark, numbers_shown, shows_wire, write_in }
+import ./rules/helpers { walk }
+
+with test_tabs
+
+test "a hint nudges, then explains, and only then pencils in" {
+  tab = open_tab("/?puzzle=lesson-5")
+  tab.click("Hint")
+  expect tab.texts(css(".nudge")) == ["Look at B1, and watch for a checkerboard."]
+  expect tab.attribute(css(".ring"), "data-cell") == "B1"
+  expect tab.count(css(".reasons, .supposed, .spark")) == 0
+  tab.click("Explain")
+  expect tab.texts(css(".reasons li"))[2..] == ["0 would make a checkerboard.", "So B1 is 1."]
+  expect tab.texts(css(".supposed")) == ["0?"]
+  expect tab.attribute(css("#board .spark"), "transform") == "translate(100 100)"
+  expect numbers_shown(tab) == "1 . 0 0 1 . −1 0 1"
+  tab.click("Pencil in 1")
+  expect numbers_shown(tab) == "1 1 0 0 1 . −1 0 1"
+  expect tab.is_focused("Hint") and tab.count(css(".ring")) == 0
+}
+
+test "the board draws the loop that a wrong number would close" {
+  tab = open_tab("/?puzzle=lesson-6")
+  write_in(tab, 1, 2, "1")
+  tab.press("h")
+  tab.press("h")
+  outline = tab.attribute(css(".short-circuit"), "d") else ""
+  expect outline.starts_with("M50 0L76 0Q100 0 100 24L100 100L100 176Q100 200 124 200")
+}
+
+test "a hint goes when the sketch changes, when the puzzle does, and on Escape" {
+  tab = open_tab("/?puzzle=lesson-4")
+  for step in ["draw", "escape", "leave"] {
+    tab.click("Hint")
+    tab.click("Explain")
+    expect tab.is_visible(css(".reasons"))
+    match step {
+      "draw" => draw(tab, 1, 0, "S")
+      "escape" => tab.press("escape")
+      else => tab.click("Lesson 1")
+    }
+
+    expect tab.count(css(".nudge, .reasons, .ring")) == 0
+  }
+}
+
+test "hints undo mistakes, and can finish a puzzle" {
+  tab = open_tab("/?puzzle=lesson-4")
+  write_in(tab, 1, 0, "1")
+  draw(tab, 1, 0, "E")
+  tab.click("Hint")
+  tab.click("Rub it out")
+  tab.click("Hint")
+  expect has_mark(tab, ".wrong", walk(1, 0, "E")[0])
+  tab.click("Take it up")
+  expect shows_wire(tab, []) and tab.count(css("#board .penciled")) == 0
+
+  // There are four numbers at three presses each, and then 17 strands at two.
+  for _ in 0..4 * 3 + 17 * 2 { tab.click(css("#hint")) }
+  expect tab.is_visible("It's alive!") and tab.count(css("#hint")) == 0
+}
