@@ -1,16 +1,21 @@
 // The puzzle that's being played, and every way to change the player's sketch of it.
 import router
+import storage
 import extra/undo
 import ./catalog { Entry }
 import ./pointing { Spot }
+import ./progress { Progress }
 import ./rules/grid { Cell, Heading, Peg, Strand }
 import ./rules/hint { Hint }
 import ./rules/inspection { Fault }
 import ./rules/sketch { Note, Sketch }
 
-pub var entry = in_address() else catalog.first
+live saved = storage.slot("copper-wire", Progress(), on.outside_change: take_saved_sketch())
+pub live progress = @saved.value
+
+pub var entry = in_address() else @progress.latest()
 pub var puzzle = @entry.puzzle()
-pub var sketch = Sketch(@puzzle.clues)
+pub var sketch = @progress.sketch_of(@entry, @puzzle)
 pub var history = undo.History<Sketch>.new()
 pub var selected: Cell? = none
 
@@ -46,9 +51,25 @@ fn open(wanted: Entry) {
   let_go()
   @entry = wanted
   @puzzle = wanted.puzzle()
-  @sketch = Sketch(@puzzle.clues)
+  @sketch = @progress.sketch_of(wanted, @puzzle)
   @history.clear()
   @selected = none
+}
+
+fn save() {
+  (played, work, is_done) = (@entry, @sketch, @sketch.solves(@puzzle))
+  @saved.change(it => it.record(played, work, is_done))
+}
+
+// Another tab has saved. If that was this puzzle, Undo here would erase its work, so the history
+// goes.
+fn take_saved_sketch() {
+  theirs = @saved.value.sketch_of(@entry, @puzzle)
+  ours = @grip?.before else @sketch
+  if theirs == ours or (theirs.solves(@puzzle) and ours.solves(@puzzle)) { return }
+  @grip = none
+  @sketch = theirs
+  @history.clear()
 }
 
 pub fn press(pointer: Int, at: Spot) {
@@ -97,7 +118,9 @@ fn let_go() {
 }
 
 fn finish_step(before: Sketch) {
-  if @sketch != before { @history.record(before) }
+  if @sketch == before { return }
+  @history.record(before)
+  save()
 }
 
 fn change(make_change: fn(edit Sketch)) {
@@ -130,10 +153,10 @@ pub fn start_over() { change(it => it = Sketch(it.clues)) }
 
 pub fn undo_step() {
   let_go()
-  @history.undo(edit @sketch)
+  if @history.undo(edit @sketch) { save() }
 }
 
 pub fn redo_step() {
   let_go()
-  @history.redo(edit @sketch)
+  if @history.redo(edit @sketch) { save() }
 }

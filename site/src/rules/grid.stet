@@ -1,6 +1,7 @@
 // The board's geometry. Wire runs between pegs, and numbers sit in the cells between them. Both are
 // counted from the top left, so y grows downward, and a cell shares its x and y with the peg at its
 // top left corner.
+import json { Json }
 
 pub const largest_board = 7
 
@@ -13,12 +14,17 @@ pub type BoardSize = Int where 1 <= it <= largest_board
 pub data Peg { x: Int, y: Int }
 pub data Cell { x: Int, y: Int }
 
+pub Peg is Json
+pub Cell is Json
+
 pub table Heading | dx: Int | dy: Int {
   north           | 0       | -1
   east            | 1       | 0
   south           | 0       | 1
   west            | -1      | 0
 }
+
+pub Heading is Json
 
 pub table Heading.turned_right(self) -> Heading {
   :north => :east
@@ -32,6 +38,8 @@ pub fn Heading.turned_left(self) -> Heading { @opposite().turned_right() }
 
 // A piece of wire along one edge of the grid, in the direction that its current flows.
 pub data Strand { from: Peg, heading: Heading }
+
+pub Strand is Json
 
 pub fn Strand.to(self) -> Peg { Peg { x: @from.x + @heading.dx, y: @from.y + @heading.dy } }
 

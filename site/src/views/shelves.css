@@ -16,21 +16,27 @@ nav a:hover, nav a[aria-current] { color: var(--foreground); }
 
 .shelves a[aria-current] { border-color: var(--copper); }
 
-.picker { gap: 0.3rem; }
+.picker { gap: 0.4rem; }
 
 .picker a {
   display: grid;
   place-items: center;
   flex: 0 1 2.3rem;
-  height: 2.3rem;
+  aspect-ratio: 1;
   border: 1px solid #ffffff22;
   border-radius: 2rem;
   font-size: 0.85rem;
 }
 
+.picker a.is-solved {
+  background: radial-gradient(circle at 35% 30%, #f3b481, #c26a2c);
+  color: #24120a;
+  font-weight: 700;
+}
+
 .picker a[aria-current] {
   border-color: var(--copper);
-  box-shadow: 0 0 0 1px var(--copper);
+  box-shadow: 0 0 0 2px #15110e, 0 0 0 3px var(--copper);
 }
 
 h2 {

@@ -10,7 +10,7 @@ pub view Shelves() {
   <nav class="shelves" aria-label="Levels">
     for shelf in catalog.shelves key shelf {
       is_open = shelf == game.entry.shelf
-      entry = if is_open { game.entry } else { Entry { shelf, number: 1 } }
+      entry = if is_open { game.entry } else { game.progress.first_unsolved(shelf) }
       <a href="?puzzle={entry.name()}" aria-current={if is_open { "true" } else { none }}>
         {shelf.title()}
       </a>
@@ -35,9 +35,11 @@ pub view Picker() {
     }
     for number in @first..=@last {
       entry = Entry { shelf: @shelf, number }
+      is_solved = game.progress.has_solved(entry)
       <a
         href="?puzzle={entry.name()}"
-        aria-label={entry.label()}
+        class.is-solved={is_solved}
+        aria-label="{entry.label()}{if is_solved { ", solved" } else { "" }}"
         aria-current={if entry == game.entry { "page" } else { none }}
       >
         "{number}"

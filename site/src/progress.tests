@@ -1,0 +1,74 @@
+import test_tabs { css, open_blank_tab, open_tab }
+import ./player { begin_drag, draw, numbers_shown, shows_wire, write_in }
+import ./rules/helpers { walk }
+
+with test_tabs
+
+test "a later visit finds the last puzzle as it was left" {
+  tab = open_tab("/?puzzle=lesson-4")
+  draw(tab, 1, 0, "SE")
+  write_in(tab, 2, 1, "−1")
+  draw(tab, 2, 1, "E")
+  tab.click("Undo")
+  tab.visit("/")
+  expect tab.address() == "/?puzzle=lesson-4"
+  expect shows_wire(tab, walk(1, 0, "SE")) and numbers_shown(tab) == ". . −1 1 1 −1 1 . −1"
+}
+
+test "a solved puzzle stays solved, and keeps its mark if it's started over" {
+  tab = open_tab("/")
+  draw(tab, 1, 0, "ESESSWWNWNN")
+  tab.reload()
+  expect tab.is_visible("It's alive!") and tab.texts(css(".picker .is-solved")) == ["1"]
+  tab.click("Start over")
+  tab.reload()
+  expect shows_wire(tab, []) and tab.count(css("#board .magnet")) == 0
+  expect tab.texts(css(".picker .is-solved")) == ["1"]
+  tab.click("Spark")
+  tab.click("Lessons")
+  expect tab.address() == "/?puzzle=lesson-2"
+}
+
+test "going Back in the middle of a drag leaves its wire with its own puzzle" {
+  tab = open_tab("/?puzzle=lesson-2")
+  tab.click("Lesson 1")
+  begin_drag(tab, 1, 0, "ES")
+  tab.back()
+  tab.pointer_up()
+  expect shows_wire(tab, [])
+  tab.forward()
+  expect shows_wire(tab, walk(1, 0, "ES"))
+}
+
+test "two tabs share a puzzle, and don't disturb each other on different ones" {
+  (one, two, other) = (open_tab("/"), open_tab("/"), open_tab("/?puzzle=lesson-2"))
+  draw(other, 0, 2, "N")
+  draw(one, 1, 0, "E")
+  draw(two, 2, 0, "S")
+  expect shows_wire(one, walk(1, 0, "ES")) and one.is_disabled("Undo")
+  expect shows_wire(other, walk(0, 2, "N")) and other.is_enabled("Undo")
+}
+
+test "saved work that breaks the rules is left out" {
+  tab = open_blank_tab()
+  strands = [
+    `{"from":{"x":1,"y":0},"heading":"west"}`,
+    `{"from":{"x":9,"y":0},"heading":"east"}`,
+    `{"from":{"x":1,"y":0},"heading":"east"}`,
+  ]
+  work = `{"strands":[` + strands.join(",") + `],"notes":[[{"x":0,"y":0},2]]}`
+  tab.store(
+    :local,
+    "copper-wire",
+    `{"last_played":"fuse-1","unfinished":{"lesson-1":` + work + "}}",
+  )
+  tab.visit("/")
+  expect shows_wire(tab, walk(1, 0, "E")) and numbers_shown(tab) == "1 1 0 1 1 1 0 1 1"
+}
+
+test "play goes on when nothing can be saved" {
+  tab = open_tab("/")
+  tab.set_storage_full(true)
+  draw(tab, 1, 0, "ESESSWWNWNN")
+  expect tab.is_visible("It's alive!")
+}
