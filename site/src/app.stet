@@ -3,6 +3,7 @@ import ./game
 import ./keys
 import ./views/advice { HintCard }
 import ./views/board { Board }
+import ./views/guide { Guide }
 import ./views/shelves { Introduction, Picker, Shelves }
 import ./views/status { Status }
 import ./views/tools { Tools }
@@ -27,6 +28,7 @@ view Page() {
       <div class="notes">
         <Status/>
         if not game.is_solved { <HintCard/> }
+        <Guide/>
       </div>
     </main>
   </div>

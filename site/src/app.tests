@@ -30,3 +30,27 @@ test "the picker shows seven numbers at a time, as far as its shelf goes" {
   tab.click("Lessons")
   expect tab.texts(css(".picker a")) == ["1", "2", "3", "4", "5", "6", "7"]
 }
+
+test "the example shows a figure of eight, and the controls open and close" {
+  tab = open_tab("/?puzzle=lesson-2")
+  expect tab.texts(css("#example .cell")) == ["1", "0", "0", "−1"]
+  expect tab.count(css("#example .arrow")) == 7
+  tab.click("Controls")
+  expect tab.has_text(css("dialog"), "Close the hint")
+  tab.press("h")
+  tab.press("escape")
+  expect tab.count(css("dialog, .nudge")) == 0
+}
+
+test "the page fits a phone, and the board and its pad fit a laptop" {
+  tab = open_tab("/?puzzle=dynamo-10")
+  pad = tab.bounding_box(css(".pad"))
+  expect pad.y + pad.height <= 800.0
+  tab.resize(each(320, 390, 900), 700)
+  expect not tab.overflows_horizontally(css("html"))
+}
+
+test "a visitor who presses anything can't break the page" {
+  set_time_limit(120s)
+  open_tab("/?puzzle=lesson-7").run_random_steps(60)
+}

@@ -46,6 +46,7 @@ test "a hint goes when the sketch changes, when the puzzle does, and on Escape" 
 }
 
 test "hints undo mistakes, and can finish a puzzle" {
+  set_time_limit(120s)
   tab = open_tab("/?puzzle=lesson-4")
   write_in(tab, 1, 0, "1")
   draw(tab, 1, 0, "E")

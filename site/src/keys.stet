@@ -6,19 +6,23 @@ import ./rules/grid { Heading, most_laps }
 import ./rules/sketch { Note }
 import ./words
 
-type Action = pencil(Note?) | undo | redo | hint | close_hint
+pub type Action = pencil(Note?) | undo | redo | hint | close_hint
 
-const commands: List<Command<Action>> = pencil_commands() + [
+// These are on the help sheet. The digits would crowd it, so a sentence covers them.
+pub const listed: List<Command<Action>> = [
   Command { id: :pencil(none), label: "Rub out", keys: "backspace" },
-  Command { id: :pencil(none), label: "Rub out", keys: "delete" },
   Command { id: :undo, label: "Undo", keys: "mod+z" },
   Command { id: :redo, label: "Redo", keys: "mod+shift+z" },
   Command { id: :hint, label: "Hint, and its next stage", keys: "h" },
   Command { id: :close_hint, label: "Close the hint", keys: "escape" },
 ]
 
+const commands = listed + pencil_commands()
+
 fn pencil_commands() -> List<Command<Action>> {
-  var found = List<Command<Action>>()
+  var found: List<Command<Action>> = [
+    Command { id: :pencil(none), label: "Rub out", keys: "delete" },
+  ]
   for number in -most_laps..=most_laps {
     keys = if number < 0 { "- {-number}" } else { "{number}" }
     found.push(Command { id: :pencil(number), label: "Pencil {words.signed(number)}", keys })

@@ -44,9 +44,11 @@ pub const all: List<Lesson> = [
   },
 ]
 
-// Every lesson has its battery in the same place, along the top of the first cell.
-pub fn Lesson.puzzle(self) -> Puzzle {
+pub fn Lesson.puzzle(self) -> Puzzle { written(@clues) }
+
+// A puzzle that's written by hand has its battery along the top of the first cell.
+pub fn written(rows: Str) -> Puzzle {
   battery = Strand { from: Peg { x: 0, y: 0 }, heading: :east }
-  clues = Position { numbers: Numbers.written(@clues), battery }
-  Puzzle.of(clues, :look_ahead) else panic("the lesson {@title} has no single answer")
+  clues = Position { numbers: Numbers.written(rows), battery }
+  Puzzle.of(clues, :look_ahead) else panic("the clues {rows} have no single answer")
 }

@@ -49,8 +49,7 @@ pub fn Progress.record(edit self, entry: Entry, sketch: Sketch, is_solved: Bool)
 pub fn Progress.sketch_of(self, entry: Entry, puzzle: Puzzle) -> Sketch {
   strands: List<Strand> = if @has_solved(entry) { puzzle.answer.path } else { [] }
   work = @unfinished.get(entry.name()) else Work { strands, notes: [] }
-  var sketch = Sketch(puzzle.clues)
-  for strand in work.strands { sketch.lay(strand) }
+  var sketch = Sketch.drawn(puzzle.clues, work.strands)
   for (cell, note) in work.notes { sketch.pencil(cell, note) }
   sketch
 }

@@ -30,7 +30,5 @@ pub fn puzzle_of(rows: Str) -> Puzzle {
 }
 
 pub fn sketch_of(puzzle: Puzzle, strands: [Strand]) -> Sketch {
-  var sketch = Sketch(puzzle.clues)
-  for strand in strands { sketch.lay(strand) }
-  sketch
+  Sketch.drawn(puzzle.clues, strands)
 }

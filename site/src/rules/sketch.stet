@@ -24,6 +24,12 @@ pub fn Sketch.new(clues: Position) -> Sketch {
   Sketch { clues, strands: Set.of([clues.battery]), notes: Map() }
 }
 
+pub fn Sketch.drawn(clues: Position, strands: [Strand]) -> Sketch {
+  var sketch = Sketch(clues)
+  for strand in strands { sketch.lay(strand) }
+  sketch
+}
+
 // Lays a strand in place of whatever is on its edge, unless that's the battery or off the board.
 pub fn Sketch.lay(edit self, strand: Strand) {
   if not strand.is_on(@clues.numbers.size) or strand.reversed() == @clues.battery { return }

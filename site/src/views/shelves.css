@@ -11,6 +11,7 @@ nav a:hover, nav a[aria-current] { color: var(--foreground); }
   padding: 0.6rem clamp(0.4rem, 2vw, 0.9rem);
   border-radius: 0;
   border-bottom: 2px solid transparent;
+  font-size: min(1rem, 4vw);
   font-weight: 500;
 }
 
