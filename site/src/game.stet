@@ -5,6 +5,7 @@ import extra/undo
 import ./catalog { Entry }
 import ./pointing { Spot }
 import ./progress { Progress }
+import ./rules/current
 import ./rules/grid { Cell, Heading, Peg, Strand }
 import ./rules/hint { Hint }
 import ./rules/inspection { Fault }
@@ -131,7 +132,7 @@ fn change(make_change: fn(edit Sketch)) {
 }
 
 fn cycle(strand: Strand) {
-  if not @is_solved { change(it => it.cycle(strand)) }
+  if not @is_solved { change(it => it.cycle(current.likelier_way(it, strand))) }
 }
 
 pub fn cycle_side(side: Heading) {

@@ -38,6 +38,17 @@ test "clicking an edge cycles its strand, and the battery can't be moved" {
   expect tab.count(css("#board .tip[cx='100'][cy='0']")) == 1
 }
 
+test "a click lays its strand the way that carries on from a loose end" {
+  tab = open_tab("/")
+  draw(tab, 3, 2, "S")
+  click_at(tab, 2.5, 3.0)
+  expect shows_wire(tab, walk(3, 2, "SW"))
+  click_at(tab, 2.5, 3.0)
+  expect shows_wire(tab, walk(3, 2, "S") + walk(2, 3, "E"))
+  click_at(tab, 2.5, 3.0)
+  expect shows_wire(tab, walk(3, 2, "S"))
+}
+
 test "each drag is one step to undo, and so is starting over" {
   tab = open_tab("/")
   draw(tab, 1, 0, "EW")

@@ -1,5 +1,5 @@
 import test_tabs { css, open_tab }
-import ./player { numbers_shown, shows_wire }
+import ./player { numbers_shown, shows_wire, write_in }
 import ./rules/helpers { walk }
 
 with test_tabs
@@ -23,4 +23,11 @@ test "Shift and an arrow lay wire on that side of the picked cell, and it's read
   expect tab.texts(css("#selection")) == [
     "A1, clue 1. The battery on its north side heads east. Wire on its south side heads east. Wire on its west side heads north.",
   ]
+}
+
+test "the arrows go on working after the pad has been used" {
+  tab = open_tab("/?puzzle=lesson-4")
+  write_in(tab, 0, 0, "1")
+  for key in ["down", "down", "right", "0"] { tab.press(key) }
+  expect numbers_shown(tab) == "1 . −1 1 1 . 1 0 −1"
 }

@@ -38,3 +38,14 @@ pub fn follow(sketch: Sketch, start: Strand) -> Run {
 }
 
 pub fn from_battery(sketch: Sketch) -> Run { follow(sketch, sketch.clues.battery) }
+
+// This strand or its reverse, whichever better joins the loose ends at its two pegs. What's already
+// on its own edge is left out, so the answer stays the same while that edge is cycled.
+pub fn likelier_way(sketch: Sketch, strand: Strand) -> Strand {
+  var others = copy sketch
+  others.lift(strand)
+  others.lift(strand.reversed())
+  if surplus(others, strand.to()) > surplus(others, strand.from) { strand.reversed() } else { strand }
+}
+
+fn surplus(sketch: Sketch, peg: Peg) -> Int { arriving(sketch, peg).size - leaving(sketch, peg).size }
