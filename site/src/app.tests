@@ -14,8 +14,8 @@ test "the address names the puzzle, and Back returns to the one before" {
   expect tab.address() == "/?puzzle=lesson-1"
   tab.click("Spark")
   expect tab.address() == "/?puzzle=spark-1"
-  expect tab.texts(css("#board .cell")).join(",") == ",,−1,,1,1,,1,1,,−1,,1,1,,1"
-  expect tab.has_text(css(".introduction"), "7 numbers are missing.")
+  expect tab.texts(css("#board .cell")).join(",") == ",,,1,,,,,,−2,−2,,−1,,,0"
+  expect tab.has_text(css(".introduction"), "11 numbers are missing.")
   tab.back()
   expect tab.texts(css("h2")) == ["Lesson 1 One lap"]
 }

@@ -45,7 +45,13 @@ pub fn likelier_way(sketch: Sketch, strand: Strand) -> Strand {
   var others = copy sketch
   others.lift(strand)
   others.lift(strand.reversed())
-  if surplus(others, strand.to()) > surplus(others, strand.from) { strand.reversed() } else { strand }
+  if surplus(others, strand.to()) > surplus(others, strand.from) {
+    strand.reversed()
+  } else {
+    strand
+  }
 }
 
-fn surplus(sketch: Sketch, peg: Peg) -> Int { arriving(sketch, peg).size - leaving(sketch, peg).size }
+fn surplus(sketch: Sketch, peg: Peg) -> Int {
+  arriving(sketch, peg).size - leaving(sketch, peg).size
+}

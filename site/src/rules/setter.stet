@@ -6,24 +6,28 @@ import ./position { Position }
 import ./puzzle { Puzzle }
 import ./winder
 
-pub table Level | title: Str | size: BoardSize | hardest: Technique {
-  spark         | "Spark"    | 4               | :steps
-  coil          | "Coil"     | 5               | :corners
-  dynamo        | "Dynamo"   | 6               | :one_circuit
-  turbine       | "Turbine"  | 7               | :look_ahead
+pub table Level | title: Str | size: BoardSize | hardest: Technique | fewest_blanks: Int {
+  spark         | "Spark"    | 4               | :steps             | 7
+  coil          | "Coil"     | 5               | :corners           | 12
+  dynamo        | "Dynamo"   | 6               | :one_circuit       | 19
+  turbine       | "Turbine"  | 7               | :look_ahead        | 25
 }
 
-const most_attempts = 20
+const most_attempts = 40
 
 pub fn set_puzzle(level: Level, number: Int) -> Puzzle {
   var rng = random.stream(number, Int(level))
   var puzzle = attempt(level, edit rng)
   for _ in 1..most_attempts {
-    if puzzle.count_uses(level.hardest) >= 2 { break }
+    if is_worthy(puzzle, level) { break }
     puzzle = attempt(level, edit rng)
   }
 
   puzzle
+}
+
+fn is_worthy(puzzle: Puzzle, level: Level) -> Bool {
+  puzzle.count_uses(level.hardest) >= 2 and puzzle.deductions.size >= level.fewest_blanks
 }
 
 fn attempt(level: Level, edit rng: Rng) -> Puzzle {

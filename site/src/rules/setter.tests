@@ -38,6 +38,7 @@ test "a puzzle crosses itself, and needs its level's technique and no harder one
   puzzle = set_puzzle(level, number)
   expect puzzle.answer.count_crossings() > 0
   expect puzzle.count_uses(level.hardest) >= 2
+  expect 5 * puzzle.clues.numbers.blanks().size > 2 * level.size * level.size
   expect puzzle.deductions.all(found => Int(found.technique) <= Int(level.hardest))
 }
 
@@ -49,7 +50,7 @@ fn written(puzzle: Puzzle) -> Text {
 
 // Links and saved work name a puzzle by its number, so a change here would break them.
 test "a number always gives the same puzzle" {
-  expect written(set_puzzle(:spark, 1)) == ". . -1 . / 1 1 . 1 / 1 . -1 . / 1 1 . 1"
+  expect written(set_puzzle(:spark, 1)) == ". . . 1 / . . . . / . -2 -2 . / -1 . . 0"
   expect written(set_puzzle(:turbine, 1))
-    == "-1 -1 . 1 . . 0 / . . 0 . . 0 1 / -1 . . 2 . . . / -1 . 0 . . . -1 / . . . . -1 . 0 / . 1 . . . 0 . / 1 0 . . . . -1"
+    == ". . . . 0 -1 . / 1 . 0 0 . 0 . / . . 1 1 0 . -1 / . -1 . 0 . 1 . / 1 . . 0 . . . / 0 . . 1 . 0 . / 1 . 1 . -1 0 -1"
 }

@@ -30,7 +30,9 @@ pub view Board() {
       role="application"
       aria-label="The board. Arrow keys pick a cell, and with Shift they lay wire on its sides."
       tabindex="0"
-      on.pointerdown={if event.button == 0 and not event.ctrl { game.press(event.id, spot_of(event)) }}
+      on.pointerdown={
+        if event.button == 0 and not event.ctrl { game.press(event.id, spot_of(event)) }
+      }
       on.pointermove={
         game.drag(event.id, spot_of(event))
         @hovered = if event.touch { none } else { spot_of(event).target(game.puzzle.size()) }
