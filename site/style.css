@@ -7,6 +7,9 @@
   --font-size: 16px;
   --board: #13211f;
   --copper: #eda268;
+
+  /* A scrollbar that came and went with the messages would move the board during a drag. */
+  scrollbar-gutter: stable;
 }
 
 body { background: #15110e; }

@@ -65,12 +65,18 @@ view Unfinished(hovered: Target?) {
       <rect class="selected" x="-38" y="-38" width="76" height="76" rx="11"/>
     </g>
   }
-  if game.fault is some(fault) { <FaultMarks sketch={game.sketch} fault={fault}/> }
+  // Most marks glow from behind the wire, but it would hide a spark.
+  if game.fault is some(fault) and fault is not :collisions(_) {
+    <FaultMarks sketch={game.sketch} fault={fault}/>
+  }
   <Wire sketch={game.sketch}/>
   <Arrows sketch={game.sketch}/>
   <HintMarks/>
   <Battery strand={game.puzzle.clues.battery}/>
   <Tip/>
+  if game.fault is some(fault) and fault is :collisions(_) {
+    <FaultMarks sketch={game.sketch} fault={fault}/>
+  }
 }
 
 // The end of the wire: in the player's hand during a drag, and otherwise where the current stops.

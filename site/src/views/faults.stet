@@ -5,7 +5,6 @@ import ../rules/sketch { Sketch }
 import ../words
 import ./shapes { pitch }
 
-// These go under the wire, so that they glow from behind it.
 pub view FaultMarks(sketch: Sketch, fault: Fault) {
   match fault {
     :collisions(pegs) => {

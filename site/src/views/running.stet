@@ -47,9 +47,11 @@ view Magnets(circuit: Circuit) {
       data-cell={words.cell_name(cell)}
       transform={shapes.middle_of(cell)}
     >
-      <circle class="dish" r="27"/>
-      <g class="magnet" transform="rotate({(F64(count) * @angle).to_fixed(1)})"><Magnet/></g>
-      <text x="-25" y="-27">{words.signed(count)}</text>
+      <g transform="translate(6 6)">
+        <circle class="dish" r="26"/>
+        <g class="magnet" transform="rotate({(F64(count) * @angle).to_fixed(1)})"><Magnet/></g>
+      </g>
+      <text x="-21" y="-21">{words.signed(count)}</text>
     </g>
   }
 }
