@@ -61,3 +61,13 @@ test "hints undo mistakes, and can finish a puzzle" {
   for _ in 0..4 * 3 + 17 * 2 { tab.click(css("#hint")) }
   expect tab.is_visible("It's alive!") and tab.count(css("#hint")) == 0
 }
+
+test "each number that's ruled out can be tried on the board" {
+  tab = open_tab("/?puzzle=coil-11")
+  for _ in 0..12 * 3 + 2 { tab.press("h") }
+  expect tab.texts(css(".reasons li")).last() == "So D3 is 0."
+  expect tab.texts(css(".supposed")) == ["−1?"]
+  tab.click("1 would make a checkerboard.")
+  expect tab.texts(css(".supposed")) == ["1?"]
+  expect tab.texts(css(".reasons [aria-pressed=true]")) == ["1 would make a checkerboard."]
+}
