@@ -88,12 +88,8 @@ pub proof fn fork_is_straight(circuit: Circuit, i: Int, j: Int) {
   claim path[before(path, i)].heading == path[i].heading
   claim path[before(path, i)].to() == path[i].from
 
-  spec a = before(path, i)
-  spec b = before(path, j)
-  prove after(path, a) == i and after(path, b) == j
-  prove path[a].to() == path[i].from
-  prove path[b].to() == path[j].from
-  prove may_share_a_board(path, a, b)
+  // Another strand arrives at this peg too, which is what makes it a crossing.
+  prove path[before(path, j)].to() == path[j].from
 }
 
 pub spec fn before(path: [Strand], i: Int) -> Int {

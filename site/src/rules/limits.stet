@@ -19,8 +19,6 @@ pub fn limits_of(position: Position, cell: Cell) -> Limits {
     invariant limits.hold(position, cell)
 
     for x in 0..position.numbers.size {
-      invariant limits.hold(position, cell)
-
       if limits_from(position, cell, Cell { x, y }) is some(more) {
         limits = tighter(limits, more, cell)
       }
@@ -60,7 +58,6 @@ fn limits_from(position: Position, cell: Cell, source: Cell) -> Limits? {
   prove every circuit: Circuit {
     if position.fits(circuit) { number - steps <= laps(circuit.path, cell) <= number + steps }
   } by {
-    known_is_right(position.numbers, circuit, source)
     changes_slowly(circuit, cell, source)
   }
 

@@ -104,7 +104,6 @@ pub fn Numbers.loop_from(self, start: Strand) -> List<Strand>? {
   if not @call_for(start) { return none }
   var path: List<Strand> = [start]
   while path.size <= most_strands {
-    invariant path.size > 0 and path[0] == start
     invariant every strand in path { @call_for(strand) }
     invariant every i in 0..path.size - 1 { @next(path[i]) == path[i + 1] }
 
@@ -155,8 +154,11 @@ pub proof fn loop_is_everything(numbers: Numbers, circuit: Circuit, loop_path: [
 
   called_for_is_wire(numbers, circuit, loop_path[0])
   if circuit.path.find(loop_path[0]) is some(start) {
+    // The circuit stays in the loop up to its last strand, and so comes round to its first in it.
     stays_in_loop(numbers, circuit, loop_path, start, circuit.path.size - 1)
     loop_goes_on(numbers, circuit, loop_path, circuit.path.size - 1)
+
+    // From there, it stays in the loop all the way.
     prove every i in 0..circuit.path.size { loop_path.has(circuit.path[i]) } by {
       stays_in_loop(numbers, circuit, loop_path, 0, i)
     }

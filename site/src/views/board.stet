@@ -65,6 +65,7 @@ view Unfinished(hovered: Target?) {
       <rect class="selected" x="-38" y="-38" width="76" height="76" rx="11"/>
     </g>
   }
+
   // Most marks glow from behind the wire, but it would hide a spark.
   if game.fault is some(fault) and fault is not :collisions(_) {
     <FaultMarks sketch={game.sketch} fault={fault}/>

@@ -24,7 +24,6 @@ proof fn changes_slowly(circuit: Circuit, cell: Cell, source: Cell) {
       changes_slowly(circuit, closer, source)
     } else {
       outside_counts_zero(circuit, closer)
-      outside_counts_zero(circuit, source)
     }
   }
 }

@@ -57,7 +57,6 @@ proof fn never_pull_apart(numbers: Numbers, circuit: Circuit, from: Peg, heading
   called_for_is_wire(numbers, circuit, one)
   called_for_is_wire(numbers, circuit, other)
   if circuit.path.find(one) is some(i) and circuit.path.find(other) is some(j) {
-    fork_is_straight(circuit, i, j)
     fork_is_straight(circuit, j, i)
   }
 }
