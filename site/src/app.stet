@@ -1,4 +1,5 @@
 import site
+import widgets/tooltips
 import ./game
 import ./keys
 import ./views/advice { HintCard }
@@ -31,5 +32,6 @@ view Page() {
         <Guide/>
       </div>
     </main>
+    <tooltips.Tooltips/>
   </div>
 }

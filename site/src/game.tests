@@ -121,3 +121,10 @@ test "Undo in the middle of a drag ends it, and takes it back" {
   tab.pointer_up()
   expect shows_wire(tab, [])
 }
+
+test "an icon button says what it does" {
+  tab = open_tab("/")
+  draw(tab, 1, 0, "E")
+  tab.hover("Start over")
+  expect test_tabs.becomes_true(1s, () => tab.texts(test_tabs.role(:tooltip)) == ["Start over"])
+}

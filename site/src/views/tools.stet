@@ -29,7 +29,7 @@ view Pad() {
     }
     <button
       aria-label="Rub out"
-      title="Rub out"
+      data-tip="Rub out"
       disabled={not game.can_pencil}
       on.click={game.pencil(none)}
     >
@@ -43,7 +43,7 @@ view History() {
     <button
       class="ghost icon"
       aria-label="Undo"
-      title="Undo"
+      data-tip="Undo"
       disabled={not game.history.can_undo()}
       on.click={game.undo_step()}
     >
@@ -52,7 +52,7 @@ view History() {
     <button
       class="ghost icon"
       aria-label="Redo"
-      title="Redo"
+      data-tip="Redo"
       disabled={not game.history.can_redo()}
       on.click={game.redo_step()}
     >
@@ -61,7 +61,7 @@ view History() {
     <button
       class="ghost icon"
       aria-label="Start over"
-      title="Start over"
+      data-tip="Start over"
       disabled={game.sketch.is_untouched()}
       on.click={game.start_over()}
     >
