@@ -15,6 +15,7 @@ test "the address names the puzzle, and Back returns to the one before" {
   tab.click("Spark")
   expect tab.address() == "/?puzzle=spark-1"
   expect tab.texts(css("#board .cell")).join(",") == ",,,1,,,,,,−2,−2,,−1,,,0"
+  expect tab.texts(css("#board .cell[data-laps='-2']")) == ["−2", "−2"]
   expect tab.has_text(css(".introduction"), "11 numbers are missing.")
   tab.back()
   expect tab.texts(css("h2")) == ["Lesson 1 One lap"]

@@ -128,3 +128,12 @@ test "an icon button says what it does" {
   tab.hover("Start over")
   expect test_tabs.becomes_true(1s, () => tab.texts(test_tabs.role(:tooltip)) == ["Start over"])
 }
+
+test "one wire is drawn passing over the other at a crossing" {
+  tab = open_tab("/?puzzle=lesson-3")
+  bridge = css("#board .bridge:not(.dull) .core")
+  draw(tab, 1, 0, "ESSWNE")
+  expect tab.attribute(bridge, "d") == ""
+  draw(tab, 2, 1, "E")
+  expect tab.attribute(bridge, "d") == "M178 100L222 100"
+}

@@ -71,3 +71,19 @@ test "each number that's ruled out can be tried on the board" {
   expect tab.texts(css(".supposed")) == ["1?"]
   expect tab.texts(css(".reasons [aria-pressed=true]")) == ["1 would make a checkerboard."]
 }
+
+test "a dead end is crossed out, with both of the things that go wrong there" {
+  tab = open_tab("/?puzzle=lesson-7")
+  tab.click("Hint")
+  tab.click("Explain")
+  expect tab.attribute(css(".dead-end"), "transform") == "translate(150 150)"
+  expect tab.count(css(".spark")) == 1 and tab.count(css(".short-circuit")) == 1
+}
+
+test "with every number known, a hint marks the next edge to lay" {
+  tab = open_tab("/")
+  tab.click("Hint")
+  expect has_mark(tab, ".wanted", walk(1, 0, "E")[0])
+  tab.click("Lay it")
+  expect shows_wire(tab, walk(1, 0, "E"))
+}

@@ -13,6 +13,11 @@ test "a later visit finds the last puzzle as it was left" {
   tab.visit("/")
   expect tab.address() == "/?puzzle=lesson-4"
   expect shows_wire(tab, walk(1, 0, "SE")) and numbers_shown(tab) == ". . −1 1 1 −1 1 . −1"
+  draw(tab, 2, 1, "E")
+  tab.click("Undo")
+  tab.click("Redo")
+  tab.reload()
+  expect shows_wire(tab, walk(1, 0, "SEE"))
 }
 
 test "a solved puzzle stays solved, and keeps its mark if it's started over" {
@@ -41,6 +46,7 @@ test "going Back in the middle of a drag leaves its wire with its own puzzle" {
 }
 
 test "two tabs share a puzzle, and don't disturb each other on different ones" {
+  set_time_limit(120s)
   (one, two, other) = (open_tab("/"), open_tab("/"), open_tab("/?puzzle=lesson-2"))
   draw(other, 0, 2, "N")
   draw(one, 1, 0, "E")

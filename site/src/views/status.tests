@@ -42,3 +42,9 @@ test "a collision, a cliff and a stray loop are each marked and named" {
   expect tab.attribute(css(".spark"), "transform") == "translate(200 200)"
   expect tab.has_text(css(".status-line"), "run against each other")
 }
+
+test "a lap the wrong way round is tagged as negative" {
+  tab = open_tab("/")
+  draw(tab, 1, 0, "SSENWWN")
+  expect tab.texts(css(".miscount[data-cell=B2]")) == ["−1"]
+}
