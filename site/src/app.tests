@@ -1,4 +1,7 @@
 import test_tabs { css, open_tab }
+import ./player { has_mark, numbers_shown }
+import ./rules/grid { Strand }
+import ./rules/helpers { walk }
 
 with test_tabs
 
@@ -19,6 +22,32 @@ test "the address names the puzzle, and Back returns to the one before" {
   expect tab.has_text(css(".introduction"), "11 numbers are missing.")
   tab.back()
   expect tab.texts(css("h2")) == ["Lesson 1 One lap"]
+}
+
+fn expect_puzzle(name: Str, clues: Str, battery: Strand) {
+  tab = open_tab("/?puzzle={name}")
+  expect numbers_shown(tab) == clues.replace(" / ", " ").replace("-", "−")
+  expect has_mark(tab, ".battery", battery)
+}
+
+// The scripts that use pins/ run the setter as native code, and this runs it as the page does.
+test "a link to each level shows the clues and the battery that it always has" {
+  expect_puzzle("spark-1", ". . . 1 / . . . . / . -2 -2 . / -1 . . 0", walk(0, 0, "E")[0])
+  expect_puzzle(
+    "coil-1",
+    "-1 . . 1 . / -1 . -1 . -1 / . 1 . 1 . / -1 . . 1 . / . -1 -1 . -1",
+    walk(5, 4, "W")[0],
+  )
+  expect_puzzle(
+    "dynamo-1",
+    "0 1 . -1 . 1 / . 0 . -1 . . / . . . . . 0 / . 2 . . . -1 / . . 2 1 . . / -1 . . . . 1",
+    walk(4, 3, "S")[0],
+  )
+  expect_puzzle(
+    "turbine-1",
+    ". . . . 0 -1 . / 1 . 0 0 . 0 . / . . 1 1 0 . -1 / . -1 . 0 . 1 . / 1 . . 0 . . . / 0 . . 1 . 0 . / 1 . 1 . -1 0 -1",
+    walk(3, 1, "N")[0],
+  )
 }
 
 test "the picker shows seven numbers at a time, as far as its shelf goes" {
