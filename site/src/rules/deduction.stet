@@ -22,9 +22,26 @@ pub type Flaw =
   // A neighboring cell is left with no number at all.
   | dead_end(Survey)
 
+// The easiest technique that may rule a number out for this flaw.
+pub spec fn Flaw.technique(self) -> Technique {
+  match self {
+    :collision(_) => :corners
+    :short_circuit(_) => :one_circuit
+    :dead_end(_) => :look_ahead
+  }
+}
+
+// Both the technique that a deduction names and the flaws that it uses are no harder than this.
+pub spec fn Deduction.keeps_within(self, hardest: Technique) -> Bool {
+  Int(@technique) <= Int(hardest)
+    and every failure in @survey.failures { Int(failure.flaw.technique()) <= Int(@technique) }
+}
+
 // The easiest deduction that can be made with techniques up to `hardest`.
 pub fn next_deduction(position: Position, hardest: Technique) -> Deduction? {
+  claim if result is some(found) { position.numbers.at(found.survey.cell) is none }
   claim if result is some(found) { found.survey.cell.is_on(position.numbers.size) }
+  claim if result is some(found) { found.keeps_within(hardest) }
   claim if result is some(found) {
     every circuit: Circuit {
       if position.fits(circuit) { laps(circuit.path, found.survey.cell) == found.number }
@@ -46,6 +63,7 @@ pub fn next_deduction(position: Position, hardest: Technique) -> Deduction? {
 fn survey_cell(position: Position, cell: Cell, technique: Technique) -> Survey {
   require cell.is_on(position.numbers.size)
   claim result.cell == cell
+  claim every failure in result.failures { Int(failure.flaw.technique()) <= Int(technique) }
   claim every circuit: Circuit {
     if position.fits(circuit) { result.open.has(laps(circuit.path, cell)) }
   }
@@ -72,7 +90,8 @@ fn survey_cell(position: Position, cell: Cell, technique: Technique) -> Survey {
 
 // Looks for a broken rule around a cell that has just been given a number.
 fn find_flaw(position: Position, cell: Cell, technique: Technique) -> Flaw? {
-  require cell.is_on(position.numbers.size)
+  require cell.is_on(position.numbers.size) and technique != :steps
+  claim if result is some(flaw) { Int(flaw.technique()) <= Int(technique) }
   claim if result is not none { position.is_impossible() }
 
   if find_collision(position, cell) is some(peg) { return :collision(peg) }

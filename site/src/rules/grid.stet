@@ -86,6 +86,8 @@ pub fn Cell.side(self, side: Heading) -> Strand {
 
 // Every cell of the board, in reading order.
 pub fn cells(size: BoardSize) -> List<Cell> {
+  claim every cell: Cell { result.has(cell) == cell.is_on(size) }
+
   List.filled_by(size * size, i => Cell { x: i % size, y: i / size })
 }
 

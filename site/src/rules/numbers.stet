@@ -41,7 +41,11 @@ pub fn Numbers.set(edit self, cell: Cell, number: Int?) {
   @slots[cell.y * largest_board + cell.x] = number
 }
 
-pub fn Numbers.blanks(self) -> List<Cell> { grid.cells(@size).filter(cell => @at(cell) is none) }
+pub fn Numbers.blanks(self) -> List<Cell> {
+  claim every cell: Cell { result.has(cell) == (@at(cell) is none) }
+
+  grid.cells(@size).filter(cell => @at(cell) is none)
+}
 
 // Whether every number that's here is the circuit's count for its cell.
 pub spec fn Numbers.fit(self, circuit: Circuit) -> Bool {

@@ -23,6 +23,11 @@ pub spec fn Position.follows_from(self, clues: Position) -> Bool {
 pub fn Position.supposing(self, cell: Cell, number: Int) -> Position {
   require cell.is_on(@numbers.size)
   claim result.battery == @battery and result.numbers.size == @numbers.size
+  claim result.numbers.at(cell) == number
+  claim every other: Cell {
+    other == cell or result.numbers.at(other) == @numbers.at(other)
+  }
+
   claim every circuit: Circuit {
     if @fits(circuit) and laps(circuit.path, cell) == number { result.fits(circuit) }
   }

@@ -10,12 +10,27 @@ pub type Puzzle {
   pub readonly answer: Circuit,
   // How the setter got from the clues to the answer.
   pub readonly deductions: List<Deduction>,
+  // The hardest technique that it was allowed to use.
+  pub readonly hardest: Technique,
 }
   // The answer goes through the battery and agrees with every clue, and no other circuit does.
   claim @clues.fits(@answer)
   claim every circuit: Circuit {
     if @clues.fits(circuit) { are_same_wire(circuit.path, @answer.path) }
   }
+  // The deductions fill every blank, once each, with the answer's number.
+  claim every cell: Cell {
+    (@clues.numbers.at(cell) is none) == any found in @deductions { found.survey.cell == cell }
+  }
+  claim are_of_different_cells(@deductions)
+  claim every found in @deductions { found.number == laps(@answer.path, found.survey.cell) }
+  claim every found in @deductions { found.keeps_within(@hardest) }
+
+pub spec fn are_of_different_cells(deductions: [Deduction]) -> Bool {
+  every i in 0..deductions.size {
+    every j in 0..i { deductions[i].survey.cell != deductions[j].survey.cell }
+  }
+}
 
 pub spec fn are_same_wire(a: [Strand], b: [Strand]) -> Bool {
   (every strand in a { b.has(strand) }) and every strand in b { a.has(strand) }
@@ -23,11 +38,23 @@ pub spec fn are_same_wire(a: [Strand], b: [Strand]) -> Bool {
 
 // Returns none unless techniques up to `hardest` find every number, and so the whole wire.
 pub fn Puzzle.of(clues: Position, hardest: Technique) -> Puzzle? {
-  claim if result is some(puzzle) { puzzle.clues == clues }
+  claim if result is some(puzzle) { puzzle.clues == clues and puzzle.hardest == hardest }
 
   var known = clues, deductions = List<Deduction>()
   while not known.numbers.blanks().is_empty() {
     invariant known.follows_from(clues)
+    invariant every cell: Cell {
+      known.numbers.at(cell) == clues.numbers.at(cell)
+        or any found in deductions { found.survey.cell == cell }
+    }
+
+    invariant every found in deductions {
+      clues.numbers.at(found.survey.cell) is none
+        and known.numbers.at(found.survey.cell) == found.number
+    }
+
+    invariant are_of_different_cells(deductions)
+    invariant every found in deductions { found.keeps_within(hardest) }
 
     found = try next_deduction(known, hardest)
     known = known.supposing(found.survey.cell, found.number)
@@ -46,7 +73,7 @@ pub fn Puzzle.of(clues: Position, hardest: Technique) -> Puzzle? {
     }
   }
 
-  Puzzle { clues, answer, deductions }
+  Puzzle { clues, answer, deductions, hardest }
 }
 
 fn agree(numbers: Numbers, circuit: Circuit) -> Bool {

@@ -16,6 +16,9 @@ pub table Level | title: Str | size: BoardSize | hardest: Technique | fewest_bla
 const most_attempts = 40
 
 pub fn set_puzzle(level: Level, number: Int) -> Puzzle {
+  claim result.size() == level.size
+  claim every found in result.deductions { found.keeps_within(level.hardest) }
+
   var rng = random.stream(number, Int(level))
   var puzzle = attempt(level, edit rng)
   for _ in 1..most_attempts {
@@ -31,6 +34,8 @@ fn is_worthy(puzzle: Puzzle, level: Level) -> Bool {
 }
 
 fn attempt(level: Level, edit rng: Rng) -> Puzzle {
+  claim result.size() == level.size and result.hardest == level.hardest
+
   numbers = winder.wind(level.size, edit rng)
   strands = numbers.strands()
   clues = Position { numbers, battery: strands[rng.below(strands.size)] }
@@ -40,6 +45,9 @@ fn attempt(level: Level, edit rng: Rng) -> Puzzle {
 
 // Tries each clue once, and keeps it out only if the deductions still recover the whole wire.
 fn remove_clues(take full: Puzzle, hardest: Technique, edit rng: Rng) -> Puzzle {
+  require full.hardest == hardest
+  claim result.size() == (old full).size() and result.hardest == hardest
+
   var puzzle = full, order = grid.cells(puzzle.size())
   rng.shuffle(edit order)
   for cell in order {
