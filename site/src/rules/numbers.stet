@@ -1,6 +1,6 @@
 // A board's numbers, some of which may be missing, and what they say about the wire.
 import ./circuit { Circuit, after, fork_is_straight, laps, outside_counts_zero, step_rule }
-import ./grid { BoardSize, Cell, Heading, Peg, Strand, largest_board }
+import ./grid { BoardSize, Cell, Heading, Peg, Strand, largest_board, most_laps }
 
 part proofs/numbers
 
@@ -45,6 +45,15 @@ pub fn Numbers.blanks(self) -> List<Cell> {
   claim every cell: Cell { result.has(cell) == (@at(cell) is none) }
 
   grid.cells(@size).filter(cell => @at(cell) is none)
+}
+
+// Whether every number is one that the player could pencil in.
+pub fn Numbers.are_in_range(self) -> Bool {
+  claim result == every cell: Cell {
+    if @at(cell) is some(number) { -most_laps <= number <= most_laps }
+  }
+
+  grid.cells(@size).all(cell => -most_laps <= (@at(cell) else 0) <= most_laps)
 }
 
 // Whether every number that's here is the circuit's count for its cell.

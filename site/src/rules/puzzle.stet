@@ -18,6 +18,10 @@ pub type Puzzle {
   claim every circuit: Circuit {
     if @clues.fits(circuit) { are_same_wire(circuit.path, @answer.path) }
   }
+  // No cell is circled more than three times, either way.
+  claim every cell: Cell {
+    if cell.is_on(@answer.size) { -3 <= laps(@answer.path, cell) <= 3 }
+  }
   // The deductions fill every blank, once each, with the answer's number.
   claim every cell: Cell {
     (@clues.numbers.at(cell) is none) == any found in @deductions { found.survey.cell == cell }
@@ -36,7 +40,8 @@ pub spec fn are_same_wire(a: [Strand], b: [Strand]) -> Bool {
   (every strand in a { b.has(strand) }) and every strand in b { a.has(strand) }
 }
 
-// Returns none unless techniques up to `hardest` find every number, and so the whole wire.
+// Returns none unless techniques up to `hardest` find every number, and so the whole wire, and
+// the player could pencil each of them in.
 pub fn Puzzle.of(clues: Position, hardest: Technique) -> Puzzle? {
   claim if result is some(puzzle) { puzzle.clues == clues and puzzle.hardest == hardest }
 
@@ -61,6 +66,7 @@ pub fn Puzzle.of(clues: Position, hardest: Technique) -> Puzzle? {
     deductions.push(found)
   }
 
+  if not known.numbers.are_in_range() { return none }
   path = try known.numbers.loop_from(clues.battery)
   answer = try Circuit.of(clues.numbers.size, path)
   if not agree(clues.numbers, answer) { return none }

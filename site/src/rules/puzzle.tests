@@ -21,3 +21,17 @@ test "clues with two answers, or with none, make no puzzle" {
   expect solved("1 -1 / 0 0", :look_ahead) is none
   expect solved("-1 0 / 0 0", :look_ahead) is none
 }
+
+test "a wire may circle a cell three times, but not four in either direction" {
+  three = "1 1 1 1 0 / 1 2 2 2 1 / 1 2 3 2 1 / 1 1 2 2 1 / 1 1 1 1 1"
+  expect solved(three, :steps) is not none
+
+  four = "1 1 1 1 1 1 0 / 1 2 2 2 2 2 1 / 1 2 3 3 2 2 1 / 1 2 3 4 3 2 1 / 1 2 3 3 3 2 1 / 1 1 2 2 2 2 1 / 1 1 1 1 1 1 1"
+  sign = each(1, -1)
+  var full = Numbers.written(four)
+  for cell in grid.cells(7) { full.set(cell, full.at(cell).map(number => sign * number)) }
+  battery = full.strands()[0]
+  path = full.loop_from(battery) else panic("the wire closes")
+  expect Circuit.of(7, path).map(circuit => Numbers.of(circuit)) == full
+  expect Puzzle.of(Position { numbers: full, battery }, :look_ahead) is none
+}

@@ -15,6 +15,8 @@ const coils = [
 
 // Returns the circuit's number for every cell.
 pub fn wind(size: BoardSize, edit rng: Rng) -> Numbers {
+  claim result.size == size and result.are_in_range()
+
   var numbers = first_coil(size, edit rng), score = 0
   for _ in 0..nudges_per_cell * size * size {
     cell = Cell { x: rng.below(size), y: rng.below(size) }
@@ -34,12 +36,17 @@ pub fn wind(size: BoardSize, edit rng: Rng) -> Numbers {
 
 // Puts a coil somewhere on a board of zeros, mirrored and wound either way.
 fn first_coil(size: BoardSize, edit rng: Rng) -> Numbers {
+  claim result.size == size and result.are_in_range()
+
   fitting = coils.filter(coil => coil.size < size)
   coil = fitting[rng.below(fitting.size)]
+  if not coil.are_in_range() { panic("a coil has too many turns") }
   (left, top) = (rng.between(0, size - coil.size), rng.between(0, size - coil.size))
   (is_mirrored, sign) = (rng.below(2) == 0, random_sign(edit rng))
   var numbers = Numbers.blank(size)
   for cell in grid.cells(size) {
+    invariant numbers.size == size and numbers.are_in_range()
+
     x = if is_mirrored { size - 1 - cell.x } else { cell.x }
     numbers.set(cell, sign * number_at(coil, Cell { x: x - left, y: cell.y - top }))
   }
