@@ -37,9 +37,56 @@ pub spec fn Deduction.keeps_within(self, hardest: Technique) -> Bool {
     and every failure in @survey.failures { Int(failure.flaw.technique()) <= Int(@technique) }
 }
 
+// Whether all that the player is told and shown is there to see, and leaves just the one number.
+pub spec fn Deduction.is_true_of(self, position: Position) -> Bool {
+  @survey.open == [@number] and @survey.is_true_of(position)
+}
+
+// The cell is blank, and each number within its limits is either open or has the flaw that's given.
+pub spec fn Survey.is_true_of(self, position: Position) -> Bool {
+  @cell.is_on(position.numbers.size)
+    and position.numbers.at(@cell) is none
+    and @limits.match_their_sources(position, @cell)
+    and (every number in @limits.low.number..=@limits.high.number {
+      @open.has(number) or any failure in @failures { failure.number == number }
+    })
+    and every failure in @failures {
+      @limits.low.number <= failure.number <= @limits.high.number
+        and failure.flaw.is_true_of(position.supposing(@cell, failure.number), @cell)
+    }
+}
+
+// `cell` is the one that has just been given a number.
+pub spec fn Flaw.is_true_of(self, position: Position, cell: Cell) -> Bool {
+  match self {
+    :collision(peg) => is_corner_of(peg, cell) and position.numbers.collide_at(peg)
+    :short_circuit(path) => is_short_circuit(position, path)
+    :dead_end(survey) => (survey.cell.x - cell.x).abs() <= 1
+      and (survey.cell.y - cell.y).abs() <= 1
+      and survey.open.is_empty()
+      and survey.is_true_of(position)
+  }
+}
+
+spec fn is_corner_of(peg: Peg, cell: Cell) -> Bool {
+  0 <= peg.x - cell.x <= 1 and 0 <= peg.y - cell.y <= 1
+}
+
+// The numbers call for all of this loop, and it leaves out the battery or wire that they call for.
+spec fn is_short_circuit(position: Position, path: [Strand]) -> Bool {
+  position.numbers.is_loop(path)
+    and (every strand in path { position.numbers.call_for(strand) })
+    and (not path.has(position.battery) or any strand: Strand {
+      strand.from.is_on(position.numbers.size)
+        and position.numbers.call_for(strand)
+        and not path.has(strand)
+    })
+}
+
 // The easiest deduction that can be made with techniques up to `hardest`.
 pub fn next_deduction(position: Position, hardest: Technique) -> Deduction? {
   claim if result is some(found) { position.numbers.at(found.survey.cell) is none }
+  claim if result is some(found) { found.is_true_of(position) }
   claim if result is some(found) { found.survey.cell.is_on(position.numbers.size) }
   claim if result is some(found) { found.keeps_within(hardest) }
   claim if result is some(found) {
@@ -63,6 +110,7 @@ pub fn next_deduction(position: Position, hardest: Technique) -> Deduction? {
 fn survey_cell(position: Position, cell: Cell, technique: Technique) -> Survey {
   require cell.is_on(position.numbers.size)
   claim result.cell == cell
+  claim if position.numbers.at(cell) is none { result.is_true_of(position) }
   claim every failure in result.failures { Int(failure.flaw.technique()) <= Int(technique) }
   claim every circuit: Circuit {
     if position.fits(circuit) { result.open.has(laps(circuit.path, cell)) }
@@ -91,6 +139,7 @@ fn survey_cell(position: Position, cell: Cell, technique: Technique) -> Survey {
 // Looks for a broken rule around a cell that has just been given a number.
 fn find_flaw(position: Position, cell: Cell, technique: Technique) -> Flaw? {
   require cell.is_on(position.numbers.size) and technique != :steps
+  claim if result is some(flaw) { flaw.is_true_of(position, cell) }
   claim if result is some(flaw) { Int(flaw.technique()) <= Int(technique) }
   claim if result is not none { position.is_impossible() }
 
@@ -109,6 +158,7 @@ fn find_flaw(position: Position, cell: Cell, technique: Technique) -> Flaw? {
 
 fn find_collision(position: Position, cell: Cell) -> Peg? {
   require cell.is_on(position.numbers.size)
+  claim if result is some(peg) { is_corner_of(peg, cell) and position.numbers.collide_at(peg) }
   claim if result is not none { position.is_impossible() }
 
   for side in Heading.all {
@@ -128,6 +178,7 @@ fn find_collision(position: Position, cell: Cell) -> Peg? {
 // Follows the wire from the battery, and from each corner of the cell.
 fn find_short_circuit(position: Position, cell: Cell) -> List<Strand>? {
   require cell.is_on(position.numbers.size)
+  claim if result is some(path) { is_short_circuit(position, path) }
   claim if result is not none { position.is_impossible() }
 
   if short_circuit_from(position, position.battery) is some(path) { return path }
@@ -143,6 +194,7 @@ fn find_short_circuit(position: Position, cell: Cell) -> List<Strand>? {
 
 fn short_circuit_from(position: Position, start: Strand) -> List<Strand>? {
   require start.from.is_on(position.numbers.size)
+  claim if result is some(path) { is_short_circuit(position, path) }
   claim if result is not none { position.is_impossible() }
 
   path = try position.numbers.loop_from(start)

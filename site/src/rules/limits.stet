@@ -13,10 +13,12 @@ pub data Limits { low: Limit, high: Limit }
 pub fn limits_of(position: Position, cell: Cell) -> Limits {
   require cell.is_on(position.numbers.size)
   claim result.hold(position, cell)
+  claim result.match_their_sources(position, cell)
 
   var limits = limits_from_outside(position, cell)
   for y in 0..position.numbers.size {
     invariant limits.hold(position, cell)
+    invariant limits.match_their_sources(position, cell)
 
     for x in 0..position.numbers.size {
       if limits_from(position, cell, Cell { x, y }) is some(more) {
@@ -38,9 +40,26 @@ pub spec fn Limits.hold(self, position: Position, cell: Cell) -> Bool {
   }
 }
 
+// Whether a player who looks at each limit's source would work out that very limit.
+pub spec fn Limits.match_their_sources(self, position: Position, cell: Cell) -> Bool {
+  @low.matches_its_source(position, cell, -1) and @high.matches_its_source(position, cell, 1)
+}
+
+spec fn Limit.matches_its_source(self, position: Position, cell: Cell, each_step: Int) -> Bool {
+  known = position.numbers.at(@source) else return false
+  (left, right) = (position.battery.left(), position.battery.right())
+  if @is_across_battery {
+    (@source == left and cell == right and @number == known + 1)
+      or (@source == right and cell == left and @number == known - 1)
+  } else {
+    @number == known + each_step * ((cell.x - @source.x).abs() + (cell.y - @source.y).abs())
+  }
+}
+
 fn limits_from_outside(position: Position, cell: Cell) -> Limits {
   require cell.is_on(position.numbers.size)
   claim result.hold(position, cell)
+  claim result.match_their_sources(position, cell)
 
   size = position.numbers.size
   beside = Cell { x: if 2 * cell.x < size { -1 } else { size }, y: cell.y }
@@ -52,6 +71,7 @@ fn limits_from_outside(position: Position, cell: Cell) -> Limits {
 fn limits_from(position: Position, cell: Cell, source: Cell) -> Limits? {
   require cell.is_on(position.numbers.size)
   claim if result is some(limits) { limits.hold(position, cell) }
+  claim if result is some(limits) { limits.match_their_sources(position, cell) }
 
   number = try position.numbers.at(source)
   steps = cell.steps_to(source)
@@ -70,6 +90,7 @@ fn limits_from(position: Position, cell: Cell, source: Cell) -> Limits? {
 // The battery is a strand, so the number on either side of it gives the other.
 fn limits_from_battery(position: Position, cell: Cell) -> Limits? {
   claim if result is some(limits) { limits.hold(position, cell) }
+  claim if result is some(limits) { limits.match_their_sources(position, cell) }
 
   battery = position.battery
   if cell != battery.left() and cell != battery.right() { return none }

@@ -29,6 +29,24 @@ pub type Puzzle {
   claim are_of_different_cells(@deductions)
   claim every found in @deductions { found.number == laps(@answer.path, found.survey.cell) }
   claim every found in @deductions { found.keeps_within(@hardest) }
+  claim are_explained(@clues, @deductions)
+
+// Each deduction's reasons rest on nothing but the clues and the deductions before it.
+pub spec fn are_explained(clues: Position, deductions: [Deduction]) -> Bool {
+  last = deductions.last() else return true
+  earlier = deductions[..deductions.size - 1]
+  are_explained(clues, earlier) and last.is_true_of(known_after(clues, earlier))
+}
+
+spec fn known_after(clues: Position, deductions: [Deduction]) -> Position {
+  last = deductions.last() else return clues
+  known = known_after(clues, deductions[..deductions.size - 1])
+  if last.survey.cell.is_on(known.numbers.size) {
+    known.supposing(last.survey.cell, last.number)
+  } else {
+    known
+  }
+}
 
 pub spec fn are_of_different_cells(deductions: [Deduction]) -> Bool {
   every i in 0..deductions.size {
@@ -59,6 +77,7 @@ pub fn Puzzle.of(clues: Position, hardest: Technique) -> Puzzle? {
     }
 
     invariant are_of_different_cells(deductions)
+    invariant are_explained(clues, deductions) and known == known_after(clues, deductions)
     invariant every found in deductions { found.keeps_within(hardest) }
 
     found = try next_deduction(known, hardest)
