@@ -21,44 +21,113 @@ pub type Sketch {
   claim every cell, _ in @notes { @clues.numbers.at(cell) is none }
 
 pub fn Sketch.new(clues: Position) -> Sketch {
+  claim result.clues == clues and result.notes.is_empty()
+  claim every strand: Strand { result.strands.has(strand) == (strand == clues.battery) }
+
   Sketch { clues, strands: Set.of([clues.battery]), notes: Map() }
 }
 
 pub fn Sketch.drawn(clues: Position, strands: [Strand]) -> Sketch {
+  claim result.clues == clues and result.notes.is_empty()
+  claim every strand in result.strands { strand == clues.battery or strands.has(strand) }
+  claim every strand in strands {
+    if can_be_laid(clues, strand) and not strands.has(strand.reversed()) {
+      result.strands.has(strand)
+    }
+  }
+
   var sketch = Sketch(clues)
   for strand in strands { sketch.lay(strand) }
   sketch
 }
 
+pub spec fn can_be_laid(clues: Position, strand: Strand) -> Bool {
+  strand.is_on(clues.numbers.size) and strand.reversed() != clues.battery
+}
+
+// Whether all but this strand's edge is as it was before.
+pub spec fn Sketch.differs_only_along(self, before: Sketch, strand: Strand) -> Bool {
+  @clues == before.clues and identical(@notes, before.notes) and every other: Strand {
+    if @strands.has(other) != before.strands.has(other) {
+      other == strand or other.reversed() == strand
+    }
+  }
+}
+
+// Whether all but this cell's note is as it was before.
+pub spec fn Sketch.differs_only_in(self, before: Sketch, cell: Cell) -> Bool {
+  @clues == before.clues and identical(@strands, before.strands) and every other: Cell {
+    other == cell or @notes.get(other) == before.notes.get(other)
+  }
+}
+
 // Lays a strand in place of whatever is on its edge, unless that's the battery or off the board.
 pub fn Sketch.lay(edit self, strand: Strand) {
+  claim @differs_only_along(old self, strand)
+  claim if can_be_laid(@clues, strand) { @strands.has(strand) } else { identical(self, old self) }
+
   if not strand.is_on(@clues.numbers.size) or strand.reversed() == @clues.battery { return }
   @strands.swap_remove(strand.reversed())
   @strands.add(strand)
 }
 
 pub fn Sketch.lift(edit self, strand: Strand) {
+  claim @differs_only_along(old self, strand)
+  claim @strands.has(strand) == (strand == @clues.battery)
+  claim every other: Strand {
+    other == strand or @strands.has(other) == (old @strands).has(other)
+  }
+
   if strand != @clues.battery { @strands.swap_remove(strand) }
 }
 
 // Pulls wire along an edge. Going against a strand winds it back in.
 pub fn Sketch.pull(edit self, strand: Strand) {
+  claim @differs_only_along(old self, strand)
+  claim if can_be_laid(@clues, strand) {
+    not @strands.has(strand.reversed())
+      and @strands.has(strand) != (old @strands).has(strand.reversed())
+  }
+
   if @strands.has(strand.reversed()) { @lift(strand.reversed()) } else { @lay(strand) }
 }
 
 // Steps an edge from bare, to this strand, to its reverse, and back to bare.
 pub fn Sketch.cycle(edit self, strand: Strand) {
+  claim @differs_only_along(old self, strand)
+  claim if can_be_laid(@clues, strand) and strand != @clues.battery {
+    @strands.has(strand.reversed()) == (old @strands).has(strand)
+      and @strands.has(strand)
+        == not ((old @strands).has(strand) or (old @strands).has(strand.reversed()))
+  }
+
   if @strands.has(strand) { @lay(strand.reversed()) } else { @pull(strand) }
 }
 
 // Pencils in a number, or rubs it out if that's none. A cell that has a clue is left alone.
 pub fn Sketch.pencil(edit self, cell: Cell, note: Note?) {
+  claim @differs_only_in(old self, cell)
+  claim if @clues.numbers.at(cell) is none {
+    @notes.get(cell) == note
+  } else {
+    identical(self, old self)
+  }
+
   if @clues.numbers.at(cell) is not none { return }
   if note is some(number) { @notes[cell] = number } else { _ = @notes.swap_remove(cell) }
 }
 
 // The clues and the penciled numbers together.
 pub fn Sketch.numbers(self) -> Numbers {
+  claim result.size == @clues.numbers.size
+  claim every cell: Cell {
+    if @notes.get(cell) is some(note) {
+      result.at(cell) == note
+    } else {
+      result.at(cell) == @clues.numbers.at(cell)
+    }
+  }
+
   var known = @clues.numbers
   for cell, number in @notes { known.set(cell, number) }
   known
