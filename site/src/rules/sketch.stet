@@ -1,5 +1,5 @@
 // The player's work on a puzzle: the wire that they've laid, and the numbers they've penciled in.
-import ./circuit { Circuit }
+import ./circuit { Circuit, laps }
 import ./grid { Cell, Strand, most_laps }
 import ./numbers { Numbers }
 import ./position { Position }
@@ -147,4 +147,11 @@ pub fn Sketch.solves(self, puzzle: Puzzle) -> Bool {
 pub spec fn Sketch.is_drawing_of(self, circuit: Circuit) -> Bool {
   (every strand in circuit.path { @strands.has(strand) })
     and every strand in @strands { circuit.path.has(strand) }
+}
+
+// Whether nothing in the sketch is a mistake, supposing that this circuit is the answer.
+pub spec fn Sketch.is_part_of(self, circuit: Circuit) -> Bool {
+  @clues.fits(circuit)
+    and (every strand in @strands { circuit.path.has(strand) })
+    and every cell, note in @notes { note == laps(circuit.path, cell) }
 }
