@@ -14,7 +14,8 @@ pub type Progress {
 
 pub Progress is Json
 
-data Work { strands: List<Strand>, notes: List<(Cell, Note)> }
+// A note is saved as any Int, since one value that can't be read would lose the whole Progress.
+data Work { strands: List<Strand>, notes: List<(Cell, Int)> }
 
 Work is Json
 
@@ -40,7 +41,7 @@ pub fn Progress.record(edit self, entry: Entry, sketch: Sketch, is_solved: Bool)
     @solved.add(name)
     _ = @unfinished.swap_remove(name)
   } else {
-    notes = sketch.notes.map((cell, note) => (cell, note))
+    notes = sketch.notes.map((cell, note) => (cell, Int(note)))
     @unfinished[name] = Work { strands: sketch.strands.keys(), notes }
   }
 }
@@ -50,6 +51,6 @@ pub fn Progress.sketch_of(self, entry: Entry, puzzle: Puzzle) -> Sketch {
   strands: List<Strand> = if @has_solved(entry) { puzzle.answer.path } else { [] }
   work = @unfinished.get(entry.name()) else Work { strands, notes: [] }
   var sketch = Sketch.drawn(puzzle.clues, work.strands)
-  for (cell, note) in work.notes { sketch.pencil(cell, note) }
+  for (cell, number) in work.notes { sketch.pencil(cell, Note.of(number)) }
   sketch
 }

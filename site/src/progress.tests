@@ -72,6 +72,30 @@ test "saved work that breaks the rules is left out" {
   expect shows_wire(tab, walk(1, 0, "E")) and numbers_shown(tab) == "1 1 0 1 1 1 0 1 1"
 }
 
+test "a saved note that's out of range is left out, and costs nothing else" {
+  set_time_limit(120s)
+  bad = each("9", "4", "-4", "9007199254740991")
+  notes = [
+    `[{"x":0,"y":0},3]`,
+    `[{"x":1,"y":0},` + bad + "]",
+    `[{"x":2,"y":1},-3]`,
+    `[{"x":-1,"y":70},1]`,
+  ]
+  work = `{"strands":[{"from":{"x":1,"y":0},"heading":"south"}],"notes":[` + notes.join(",") + "]}"
+  tab = open_blank_tab()
+  tab.store(
+    :local,
+    "copper-wire",
+    `{"last_played":"lesson-4","solved":["lesson-1"],"unfinished":{"lesson-4":` + work + "}}",
+  )
+  tab.visit("/")
+  expect tab.texts(css(".picker .is-solved")) == ["1"]
+  expect shows_wire(tab, walk(1, 0, "S")) and numbers_shown(tab) == "3 . −1 1 1 −3 1 . −1"
+  tab.click("Start over")
+  tab.reload()
+  expect tab.texts(css(".picker .is-solved")) == ["1"]
+}
+
 test "play goes on when nothing can be saved" {
   tab = open_tab("/")
   tab.set_storage_full(true)
