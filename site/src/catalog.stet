@@ -33,6 +33,16 @@ pub fn named(name: Str) -> Entry? {
 
 pub fn Entry.name(self) -> Text { "{@shelf.word()}-{@number}" }
 
+pub proof fn names_differ(one: Entry, other: Entry) {
+  claim if one.name() == other.name() { one == other }
+
+  name_leads_back(one)
+  name_leads_back(other)
+}
+
+// A puzzle's link opens that puzzle.
+pub proof fn name_leads_back(entry: Entry) { claim named(entry.name()) == entry }
+
 pub fn Entry.label(self) -> Text {
   if @shelf is :level(level) { "{level.title} no. {@number}" } else { "Lesson {@number}" }
 }

@@ -19,6 +19,14 @@ data Work { strands: List<Strand>, notes: List<(Cell, Int)> }
 
 Work is Json
 
+spec fn Work.is_record_of(self, sketch: Sketch) -> Bool {
+  (every strand: Strand { @strands.has(strand) == sketch.strands.has(strand) })
+    and (every saved in @notes { sketch.notes.get(saved.0) is some(note) and note == saved.1 })
+    and every cell, _ in sketch.notes {
+      any saved in @notes { saved.0 == cell }
+    }
+}
+
 pub fn Progress.new() -> Progress { Progress {} }
 
 pub fn Progress.has_solved(self, entry: Entry) -> Bool { @solved.has(entry.name()) }
@@ -35,6 +43,25 @@ pub fn Progress.first_unsolved(self, shelf: Shelf) -> Entry {
 }
 
 pub fn Progress.record(edit self, entry: Entry, sketch: Sketch, is_solved: Bool) {
+  claim @has_solved(entry) == (is_solved or (old self).has_solved(entry))
+  claim if @unfinished.get(entry.name()) is some(work) {
+    not is_solved and work.is_record_of(sketch)
+  } else {
+    is_solved
+  }
+
+  claim @latest() == entry by { catalog.name_leads_back(entry) }
+
+  // Every other puzzle keeps its mark and its work.
+  claim every other: Entry {
+    if other != entry {
+      @has_solved(other) == (old self).has_solved(other)
+        and @unfinished.get(other.name()) == (old @unfinished).get(other.name())
+    }
+  } by {
+    catalog.names_differ(entry, other)
+  }
+
   name = entry.name()
   @last_played = name
   if is_solved {
@@ -48,9 +75,68 @@ pub fn Progress.record(edit self, entry: Entry, sketch: Sketch, is_solved: Bool)
 
 // Saved work is laid again by the sketch's own moves, so it can't break the sketch's rules.
 pub fn Progress.sketch_of(self, entry: Entry, puzzle: Puzzle) -> Sketch {
+  claim result.clues == puzzle.clues
+  claim if @unfinished.get(entry.name()) is some(work) {
+    every original: Sketch {
+      if original.clues == puzzle.clues and work.is_record_of(original) {
+        have_same_wire(result, original) and have_same_notes(result, original)
+      }
+    }
+  }
+
+  claim if not @unfinished.has(entry.name()) {
+    result.notes.is_empty()
+      and if @has_solved(entry) {
+        result.is_drawing_of(puzzle.answer)
+      } else {
+        every strand in result.strands { strand == puzzle.clues.battery }
+      }
+  }
+
   strands: List<Strand> = if @has_solved(entry) { puzzle.answer.path } else { [] }
   work = @unfinished.get(entry.name()) else Work { strands, notes: [] }
   var sketch = Sketch.drawn(puzzle.clues, work.strands)
-  for (cell, number) in work.notes { sketch.pencil(cell, Note.of(number)) }
+  spec wire = sketch.strands
+  for at, (cell, number) in work.notes {
+    invariant sketch.clues == puzzle.clues and identical(sketch.strands, wire)
+    invariant at > 0 or sketch.notes.is_empty()
+    invariant every original: Sketch {
+      if original.clues == puzzle.clues and work.is_record_of(original) {
+        (every noted, note in sketch.notes { original.notes.get(noted) == note })
+          and every i in 0..at { sketch.notes.has(work.notes[i].0) }
+      }
+    }
+
+    sketch.pencil(cell, Note.of(number))
+  }
+
   sketch
+}
+
+// Nothing calls this. It's here for its claim: whatever else has been saved, work comes back as it
+// was, except that a solved puzzle's pencil marks are dropped.
+pub fn work_comes_back(
+  take progress: Progress,
+  entry: Entry,
+  puzzle: Puzzle,
+  sketch: Sketch,
+) -> ProofOnly<Bool> {
+  require sketch.clues == puzzle.clues
+  claim result
+
+  is_solved = sketch.solves(puzzle)
+  progress.record(entry, sketch, is_solved)
+  back = progress.sketch_of(entry, puzzle)
+  proof_only(
+    have_same_wire(back, sketch)
+      and if is_solved { back.notes.is_empty() } else { have_same_notes(back, sketch) }
+  )
+}
+
+spec fn have_same_wire(one: Sketch, other: Sketch) -> Bool {
+  every strand: Strand { one.strands.has(strand) == other.strands.has(strand) }
+}
+
+spec fn have_same_notes(one: Sketch, other: Sketch) -> Bool {
+  every cell: Cell { one.notes.get(cell) == other.notes.get(cell) }
 }

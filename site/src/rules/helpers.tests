@@ -1,8 +1,8 @@
-import ./grid { Heading, Peg, Strand }
+import ./grid { Cell, Heading, Peg, Strand }
 import ./numbers { Numbers }
 import ./position { Position }
 import ./puzzle { Puzzle }
-import ./sketch { Sketch }
+import ./sketch { Note, Sketch }
 
 // The strands that leave the peg at (x, y) and follow compass letters, as in "ESWN".
 pub fn walk(x: Int, y: Int, letters: Str) -> List<Strand> {
@@ -31,4 +31,15 @@ pub fn puzzle_of(rows: Str) -> Puzzle {
 
 pub fn sketch_of(puzzle: Puzzle, strands: [Strand]) -> Sketch {
   Sketch.drawn(puzzle.clues, strands)
+}
+
+// With so few places, generated moves often meet.
+pub type Place = Int where 0 <= it <= 2
+pub type Move = cycle(Place, Place, Heading) | pencil(Place, Place, Note?)
+
+pub fn Move.make(self, edit sketch: Sketch) {
+  match self {
+    :cycle(x, y, side) => sketch.cycle(Cell { x, y }.side(side))
+    :pencil(x, y, note) => sketch.pencil(Cell { x, y }, note)
+  }
 }
