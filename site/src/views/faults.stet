@@ -44,7 +44,7 @@ pub view WrongEdge(strand: Strand) {
 pub fn describe(fault: Fault) -> Text {
   match fault {
     :collisions(_) => "Strands run against each other at the red spark. Where wire meets wire, both have to go straight through."
-    :miscounts(miscounts) => "The circuit is closed, but it misses {miscounts.size.with_noun("clue", "clues")}. The red tags count the laps that it really makes."
+    :miscounts(miscounts) => "The circuit is closed, but it misses {miscounts.size.with_noun("clue", "clues")}. The red tags count the laps that it really makes. If there's more wire to come, cross at a corner."
     :misfits(_) => "The wire that's marked in red doesn't fit. The number on the current's right has to be one more than the number on its left."
     :cliffs(_) => "The numbers on either side of a red edge differ by more than one, and an edge carries only one strand."
     :unreached(_) => "A loop has closed, and the current can't reach the wire that's marked in blue. It all has to be one circuit, so cross at a corner or take some up."

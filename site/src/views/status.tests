@@ -17,6 +17,7 @@ test "a wrong circuit shows the laps that it really makes" {
   expect tab.count(css(".miscount")) == 0
   tab.pointer_up()
   expect tab.has_text(css(".status-line"), "it misses 4 clues.")
+  expect tab.has_text(css(".status-line"), "If there's more wire to come, cross at a corner.")
   expect tab.texts(css(".miscount")) == ["1", "1", "1", "1"]
   for name in ["C1", "C2", "B3", "C3"] { expect tab.count(css(".miscount[data-cell={name}]")) == 1 }
 }
