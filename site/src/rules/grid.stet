@@ -92,5 +92,7 @@ pub fn cells(size: BoardSize) -> List<Cell> {
 }
 
 pub fn pegs(size: BoardSize) -> List<Peg> {
+  claim every peg in result { peg.is_on(size) }
+
   List.filled_by((size + 1) * (size + 1), i => Peg { x: i % (size + 1), y: i / (size + 1) })
 }

@@ -1,9 +1,11 @@
 // What can be seen to be wrong with a sketch, from the rules alone and without the answer.
-import ./circuit { laps }
+import ./circuit { Circuit, after, before, fork_is_straight, laps, step_rule }
 import ./current
 import ./grid { Cell, Heading, Peg, Strand }
-import ./numbers { Numbers }
+import ./numbers { Numbers, known_is_right }
 import ./sketch { Sketch }
+
+part proofs/inspection
 
 pub type Fault =
   // Strands meet head on at these pegs, or leave them back to back.
@@ -21,9 +23,32 @@ pub data Miscount { cell: Cell, laps: Int }
 
 // The most telling kind of fault, with every place that has it.
 pub fn inspect(sketch: Sketch) -> Fault? {
+  // Right wire and right notes are never said to collide, to misfit or to make a cliff.
+  claim every answer: Circuit {
+    if sketch.is_part_of(answer) { result is none | some(:miscounts(_) | :unreached(_)) }
+  }
+
+  // Unfinished, they can be said to have closed a loop, but only if a crossing is half laid.
+  claim every answer: Circuit {
+    if sketch.is_part_of(answer) and not sketch.is_drawing_of(answer) and result is not none {
+      has_half_a_crossing(sketch, answer.path)
+    }
+  }
+
   numbers = sketch.numbers()
   run = current.from_battery(sketch)
   unreached = sketch.strands.keys().filter(strand => not run.path.has(strand))
+  prove every answer: Circuit {
+    if sketch.is_part_of(answer) {
+      looks_right(sketch, numbers)
+        and (sketch.is_drawing_of(answer)
+          or has_half_a_crossing(sketch, answer.path)
+          or has_no_loop(sketch))
+    }
+  } by {
+    right_work_looks_right(sketch, answer, numbers)
+    right_wire_stays_open(sketch, answer)
+  }
 
   collisions = grid.pegs(numbers.size).filter(peg => is_collision(sketch, peg))
   if not collisions.is_empty() { return :collisions(collisions) }
@@ -39,6 +64,20 @@ pub fn inspect(sketch: Sketch) -> Fault? {
   if not cliffs.is_empty() { return :cliffs(cliffs) }
   cut_off = unreached.filter(strand => run.is_closed or current.follow(sketch, strand).is_closed)
   if cut_off.is_empty() { none } else { :unreached(cut_off) }
+}
+
+// Some crossing has just the way in of one pass and the way out of the other, so it's a corner for
+// now. The rules alone can't tell that from a corner that's meant to stay.
+pub spec fn has_half_a_crossing(sketch: Sketch, path: [Strand]) -> Bool {
+  any i in 0..path.size {
+    any j in 0..path.size {
+      path[i].to() == path[j].to()
+        and sketch.strands.has(path[i])
+        and not sketch.strands.has(path[after(path, i)])
+        and not sketch.strands.has(path[j])
+        and sketch.strands.has(path[after(path, j)])
+    }
+  }
 }
 
 fn is_collision(sketch: Sketch, peg: Peg) -> Bool {
