@@ -1,0 +1,52 @@
+#!/usr/bin/env python3
+"""Plants one mistake at a time in a copy of the page, and fails unless its test catches it."""
+import pathlib
+import shutil
+import subprocess
+import sys
+import tempfile
+
+# The file, its right text, the mistake, and then the tests and some words from the title of one.
+MISTAKES = [
+    ("views/parts.stet", "data-laps={number}", "data-laps={number.map(n => -n)}",
+     "app.tests", "the address names"),
+    ("views/shapes.stet", "% 2 == 0)", "% 2 == 1)",
+     "game.tests", "passing over"),
+    ("views/advice.stet", "for failure in survey.failures key", "for failure in survey.failures[..1] key",
+     "hints.tests", "a dead end"),
+    ("views/advice.stet", "<Edge strand={strand}/>", "<WrongEdge strand={strand}/>",
+     "hints.tests", "the next edge"),
+    ("game.stet", "if @history.redo(edit @sketch) { save() }", "_ = @history.redo(edit @sketch)",
+     "progress.tests", "a later visit"),
+    ("views/faults.stet", "signed(miscount.laps)", "signed(miscount.laps.abs())",
+     "views/status.tests", "tagged as negative"),
+]
+
+
+def is_caught(project, file, right, wrong, tests, title):
+    path = project / "site/src" / file
+    source = path.read_text()
+    if source.count(right) != 1:
+        sys.exit(f"{file} no longer has just one `{right}`, so bring this list up to date.")
+
+    command = ["stet", "test", f"site/src/{tests}", "--only", title]
+    subprocess.run(command, cwd=project, capture_output=True, check=True)
+    path.write_text(source.replace(right, wrong))
+    run = subprocess.run(command, cwd=project, capture_output=True, text=True)
+    path.write_text(source)
+
+    # A mistake that doesn't compile hasn't been tried.
+    return run.returncode != 0 and ": failed: " in run.stdout + run.stderr
+
+
+with tempfile.TemporaryDirectory() as folder:
+    copy = pathlib.Path(folder) / "project"
+    skipped = shutil.ignore_patterns(".git", "tmp", "dist")
+    shutil.copytree(pathlib.Path(__file__).resolve().parent.parent, copy, symlinks=True, ignore=skipped)
+    missed = 0
+    for mistake in MISTAKES:
+        caught = is_caught(copy, *mistake)
+        missed += not caught
+        print("caught" if caught else "MISSED", f"{mistake[0]}: {mistake[2]}", flush=True)
+
+sys.exit(1 if missed else 0)
