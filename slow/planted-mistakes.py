@@ -20,6 +20,38 @@ MISTAKES = [
      "progress.tests", "a later visit"),
     ("views/faults.stet", "signed(miscount.laps)", "signed(miscount.laps.abs())",
      "views/status.tests", "tagged as negative"),
+    ("views/shapes.stet", "{cell.x * pitch + pitch / 2} {cell.y * pitch + pitch / 2}",
+     "{cell.y * pitch + pitch / 2} {cell.x * pitch + pitch / 2}",
+     "app.tests", "where its name says"),
+    ("views/parts.stet", '"{i + 1}"', '"{i}"',
+     "app.tests", "where its name says"),
+    ("views/shelves.stet", "needs(level.hardest)", "needs(:steps)",
+     "app.tests", "what it needs"),
+    ("views/faults.stet", "{peg.x * pitch} {peg.y * pitch}", "{peg.y * pitch} {peg.x * pitch}",
+     "views/status.tests", "on its own peg"),
+    ("views/faults.stet", "shapes.wire(sketch, strands)", "shapes.wire(sketch, strands[1..])",
+     "views/status.tests", "a stray loop is marked"),
+    ("game.stet", "some(:miscounts(_) | :unreached(_)) if", "some(:miscounts(_)) if",
+     "views/status.tests", "a stray loop is marked"),
+    ("game.stet", "if @is_solved or (@grip", "if (@grip",
+     "game.tests", "a solved board"),
+    ("game.stet", "if not @is_solved { change", "if true { change",
+     "game.tests", "a solved board"),
+    ("game.stet", "not @is_solved and @selected", "@selected",
+     "game.tests", "a solved board"),
+    ("game.stet", "@history.clear()\n  @selected = none", "@history.clear()",
+     "game.tests", "the picked cell"),
+    ("views/board.stet", "event.button == 0 and not event.ctrl", "event.button == 0",
+     "game.tests", "Ctrl"),
+    ("views/advice.stet", "cell_name(cell)} transform={shapes.middle_of(cell)}", "cell_name(cell)}",
+     "hints.tests", "rings the cell"),
+    ("views/advice.stet", '"supposed" transform={shapes.middle_of(found.survey.cell)}', '"supposed"',
+     "hints.tests", "a hint nudges"),
+    ("explanation.stet", "penciled in {cell_name(cell)}",
+     "penciled in {cell_name(Cell { x: cell.y, y: cell.x })}",
+     "hints.tests", "rings the cell"),
+    ("keys.stet", 'keys: "delete"', 'keys: "end"',
+     "keys.tests", "Delete rubs out"),
 ]
 
 

@@ -50,6 +50,23 @@ test "a link to each level shows the clues and the battery that it always has" {
   )
 }
 
+test "each cell is drawn where its name says" {
+  tab = open_tab("/?puzzle=lesson-4")
+  expect tab.texts(css("#board .coordinates text")) == ["A", "1", "B", "2", "C", "3"]
+  expect tab.texts(css("#board .cell[data-cell=C1][transform='translate(250 50)']")) == ["−1"]
+  expect tab.texts(css("#board .cell[data-cell=A3][transform='translate(50 250)']")) == ["1"]
+}
+
+test "each level says what it needs" {
+  (level, advice) = each(
+    ("spark", "or from the battery."),
+    ("coil", "a checkerboard."),
+    ("dynamo", "a second loop."),
+    ("turbine", "to a neighbor."),
+  )
+  expect open_tab("/?puzzle={level}-1").has_text(css(".introduction"), advice)
+}
+
 test "the picker shows seven numbers at a time, as far as its shelf goes" {
   tab = open_tab("/?puzzle=coil-7")
   tab.click("Later puzzles")

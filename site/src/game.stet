@@ -20,6 +20,9 @@ pub var sketch = @progress.sketch_of(@entry, @puzzle)
 pub var history = undo.History<Sketch>.new()
 pub var selected: Cell? = none
 
+// What's proved of hints and saves takes this for granted.
+tested claim @sketch.clues == @puzzle.clues
+
 // A pointer that's down on the board. It has a peg once it has moved far enough to be a drag.
 pub data Grip { pointer: Int, start: Spot, at: Spot, peg: Peg? = none, before: Sketch }
 pub var grip: Grip? = none

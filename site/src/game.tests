@@ -137,3 +137,33 @@ test "one wire is drawn passing over the other at a crossing" {
   draw(tab, 2, 1, "E")
   expect tab.attribute(bridge, "d") == "M178 100L222 100"
 }
+
+test "a solved board takes no drag, key or pencil" {
+  set_time_limit(120s)
+  tab = open_tab("/?puzzle=lesson-4")
+  click_at(tab, 1.5, 0.5)
+  draw(tab, 1, 0, "SEENWSSSENWWSWNNN")
+  draw(tab, 1, 0, "E")
+  tab.press("shift+up")
+  expect tab.is_visible("It's alive!") and tab.is_disabled("Pencil 1")
+  tab.click("Undo")
+  expect shows_wire(tab, []) and tab.is_enabled("Pencil 1")
+}
+
+test "the picked cell is framed, until another puzzle is opened" {
+  tab = open_tab("/?puzzle=lesson-4")
+  click_at(tab, 1.5, 0.5)
+  expect tab.count(css("[transform='translate(150 50)'] > .selected")) == 1
+  tab.click("Lesson 5")
+  expect tab.count(css(".selected")) == 0
+}
+
+test "a click with Ctrl, which asks for a menu, lays nothing" {
+  tab = open_tab("/")
+  tab.key_down("ctrl")
+  click_at(tab, 2.0, 1.5)
+  tab.key_up("ctrl")
+  expect shows_wire(tab, [])
+  click_at(tab, 2.0, 1.5)
+  expect shows_wire(tab, walk(2, 1, "S"))
+}

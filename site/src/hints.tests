@@ -13,6 +13,7 @@ test "a hint nudges, then explains, and only then pencils in" {
   tab.click("Explain")
   expect tab.texts(css(".reasons li"))[2..] == ["0 would make a checkerboard.", "So B1 is 1."]
   expect tab.texts(css(".supposed")) == ["0?"]
+  expect tab.attribute(css(".supposed"), "transform") == "translate(150 50)"
   expect tab.attribute(css("#board .spark"), "transform") == "translate(100 100)"
   expect numbers_shown(tab) == "1 . 0 0 1 . −1 0 1"
   tab.click("Pencil in 1")
@@ -86,4 +87,17 @@ test "with every number known, a hint marks the next edge to lay" {
   expect has_mark(tab, ".wanted", walk(1, 0, "E")[0])
   tab.click("Lay it")
   expect shows_wire(tab, walk(1, 0, "E"))
+}
+
+test "a hint rings the cell that it names, for a wrong note and for a step across wire" {
+  tab = open_tab("/?puzzle=lesson-4")
+  write_in(tab, 1, 2, "1")
+  draw(tab, 2, 1, "E")
+  tab.click("Hint")
+  expect tab.texts(css(".nudge")) == ["The number that you penciled in B3 isn't right."]
+  expect tab.attribute(css(".ring"), "transform") == "translate(150 250)"
+  tab.click("Rub it out")
+  tab.click("Hint")
+  expect tab.texts(css(".nudge")) == ["Look at C2, and step across your wire."]
+  expect tab.attribute(css(".ring"), "transform") == "translate(250 150)"
 }

@@ -15,6 +15,13 @@ test "digits pencil in the picked cell, after a minus for a negative" {
   expect numbers_shown(tab) == "2 −3 −1 1 1 . 1 . −1"
 }
 
+test "Delete rubs out, as Backspace does" {
+  tab = open_tab("/?puzzle=lesson-4")
+  write_in(tab, 0, 0, "1")
+  tab.press("delete")
+  expect numbers_shown(tab) == ". . −1 1 1 . 1 . −1"
+}
+
 test "Shift and an arrow lay wire on that side of the picked cell, and it's read out" {
   tab = open_tab("/")
   tab.focus(css("#board"))

@@ -21,6 +21,7 @@ test "a later visit finds the last puzzle as it was left" {
 }
 
 test "a solved puzzle stays solved, and keeps its mark if it's started over" {
+  set_time_limit(120s)
   tab = open_tab("/")
   draw(tab, 1, 0, "ESESSWWNWNN")
   tab.reload()

@@ -49,3 +49,20 @@ test "a lap the wrong way round is tagged as negative" {
   draw(tab, 1, 0, "SSENWWN")
   expect tab.texts(css(".miscount[data-cell=B2]")) == ["−1"]
 }
+
+test "a spark is drawn on its own peg" {
+  tab = open_tab("/?puzzle=lesson-4")
+  draw(tab, 1, 1, "E")
+  draw(tab, 3, 1, "W")
+  expect tab.attribute(css(".spark"), "transform") == "translate(200 100)"
+}
+
+test "all of a stray loop is marked, once the hand lets go" {
+  tab = open_tab("/?puzzle=lesson-4")
+  begin_drag(tab, 2, 2, "SENW")
+  expect tab.count(css(".unreached")) == 0
+  tab.pointer_up()
+  dull = tab.attribute(css("#board .copper.dull:not(.bridge) .core"), "d") else ""
+  expect dull.bytes.count(letter => letter == 'M') == 4
+  expect tab.attribute(css(".unreached"), "d") == dull
+}
