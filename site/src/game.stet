@@ -4,14 +4,14 @@ import storage
 import extra/undo
 import ./catalog { Entry }
 import ./pointing { Spot }
-import ./progress { Progress }
+import ./progress { Progress, read_save }
 import ./rules/current
 import ./rules/grid { Cell, Heading, Peg, Strand }
 import ./rules/hint { Hint }
 import ./rules/inspection { Fault }
 import ./rules/sketch { Note, Sketch }
 
-live saved = storage.slot("copper-wire", Progress(), on.outside_change: take_saved_sketch())
+live saved = storage.slot("copper-wire", Progress(), from_text: read_save, on.outside_change: take_saved_sketch())
 pub live progress = @saved.value
 
 pub var entry = in_address() else @progress.latest()

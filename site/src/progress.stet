@@ -14,7 +14,7 @@ pub type Progress {
 
 pub Progress is Json
 
-// A note is saved as any Int, since one value that can't be read would lose the whole Progress.
+// A note is saved as any Int, so that one that's out of range doesn't make the rest unreadable.
 data Work { strands: List<Strand>, notes: List<(Cell, Int)> }
 
 Work is Json
@@ -28,6 +28,27 @@ spec fn Work.is_record_of(self, sketch: Sketch) -> Bool {
 }
 
 pub fn Progress.new() -> Progress { Progress {} }
+
+// A save whose puzzles' work hasn't been read yet.
+data Outline {
+  last_played: Text = "",
+  solved: Set<Text> = Set(),
+  unfinished: Map<Text, json.Tree> = Map(),
+}
+
+Outline is Json
+
+// If one puzzle's work can't be read, that's all that is lost.
+pub fn read_save(text: Str) -> Progress? {
+  if json.try_decode<Progress>(text) is some(whole) { return whole }
+  outline = try json.try_decode<Outline>(text)
+  var progress = Progress { last_played: outline.last_played, solved: outline.solved }
+  for name, tree in outline.unfinished {
+    if json.try_decode<Work>(tree.json()) is some(work) { progress.unfinished[name] = work }
+  }
+
+  progress
+}
 
 pub fn Progress.has_solved(self, entry: Entry) -> Bool { @solved.has(entry.name()) }
 

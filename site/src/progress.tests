@@ -97,6 +97,27 @@ test "a saved note that's out of range is left out, and costs nothing else" {
   expect tab.texts(css(".picker .is-solved")) == ["1"]
 }
 
+test "one puzzle's unreadable work costs no other its work or its mark" {
+  set_time_limit(120s)
+  bad = each(
+    `{"strands":[{"from":{"x":1,"y":0},"heading":"up"}],"notes":[]}`,
+    `{"strands":[],"notes":[[{"x":0,"y":0},1e30]]}`,
+    "null",
+  )
+  good = `{"strands":[{"from":{"x":1,"y":0},"heading":"east"}],"notes":[]}`
+  tab = open_blank_tab()
+  tab.store(
+    :local,
+    "copper-wire",
+    `{"solved":["lesson-1"],"unfinished":{"lesson-4":` + bad + `,"lesson-2":` + good + "}}",
+  )
+  tab.visit("/?puzzle=lesson-4")
+  expect shows_wire(tab, []) and numbers_shown(tab) == ". . −1 1 1 . 1 . −1"
+  for _ in 0..3 { tab.press("h") }
+  tab.visit("/?puzzle=lesson-2")
+  expect shows_wire(tab, walk(1, 0, "E")) and tab.texts(css(".picker .is-solved")) == ["1"]
+}
+
 test "play goes on when nothing can be saved" {
   tab = open_tab("/")
   tab.set_storage_full(true)
