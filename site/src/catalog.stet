@@ -35,9 +35,6 @@ pub fn Entry.name(self) -> Text { "{@shelf.word()}-{@number}" }
 
 pub proof fn names_differ(one: Entry, other: Entry) {
   claim if one.name() == other.name() { one == other }
-
-  name_leads_back(one)
-  name_leads_back(other)
 }
 
 // A puzzle's link opens that puzzle.

@@ -11,7 +11,13 @@ import ./rules/hint { Hint }
 import ./rules/inspection { Fault }
 import ./rules/sketch { Note, Sketch }
 
-live saved = storage.slot("copper-wire", Progress(), from_text: read_save, on.outside_change: take_saved_sketch())
+live saved = storage.slot(
+  "copper-wire",
+  Progress(),
+  from_text: read_save,
+  on.outside_change: take_saved_sketch(),
+)
+
 pub live progress = @saved.value
 
 pub var entry = in_address() else @progress.latest()

@@ -45,8 +45,6 @@ fn first_coil(size: BoardSize, edit rng: Rng) -> Numbers {
   (is_mirrored, sign) = (rng.below(2) == 0, random_sign(edit rng))
   var numbers = Numbers.blank(size)
   for cell in grid.cells(size) {
-    invariant numbers.size == size and numbers.are_in_range()
-
     x = if is_mirrored { size - 1 - cell.x } else { cell.x }
     numbers.set(cell, sign * number_at(coil, Cell { x: x - left, y: cell.y - top }))
   }

@@ -90,7 +90,10 @@ proof fn loop_is_the_answer(sketch: Sketch, answer: Circuit, path: [Strand]) {
   }
 
   if answer.path.find(path[0]) is some(start) {
+    // The answer stays in the loop up to its last strand, and so comes round to its first in it.
     stays_within(path, answer.path, start, answer.path.size - 1)
+
+    // From there, it stays in the loop all the way.
     prove every i in 0..answer.path.size { path.has(answer.path[i]) } by {
       stays_within(path, answer.path, 0, i)
     }
@@ -108,9 +111,7 @@ proof fn current_follows_the_answer(sketch: Sketch, answer: Circuit, i: Int) {
   if current.next(sketch, path[i]) is some(onward)
       and path.find(onward) is some(j)
       and j != after(path, i) {
-    fork_is_straight(answer, after(path, i), j)
     fork_is_straight(answer, j, after(path, i))
-    prove after(path, before(path, j)) == j
   }
 }
 
