@@ -9,10 +9,12 @@ There are seven short lessons, and then four levels from 4 × 4 to 7 × 7. Each 
 numbered puzzles, which are set in the browser, so an address such as `?puzzle=dynamo-12` gives a
 friend the same one. Your work is kept in the browser.
 
-    stet run --watch    # serves it at http://127.0.0.1:8080
-    stet test           # needs Chromium
+    stet run --watch            # serves it at http://127.0.0.1:8080
+    stet test                   # needs Chromium
     stet prove
-    stet release        # writes the site to site/dist
+    slow/every-puzzle.sh        # sets all 39,996 puzzles again, in a few minutes
+    slow/planted-mistakes.py    # sees that the page's tests catch 21 mistakes
+    stet release                # writes the site to site/dist
 
 It's written in Stet, whose pages are experimental. It has been tried only in Chromium.
 
@@ -40,30 +42,76 @@ The brief leaves some things open. Here the battery's place and direction are gi
 within the board's outer edge, and no cell is circled more than three times. A solved board takes no
 more wire until you undo or start over, and it keeps its mark as solved even then.
 
+Faults are marked from the rules alone, never from the answer, so right wire can be marked too. A
+crossing that has just the way in of one pass and the way out of the other is a corner for now. If
+such corners close a loop, the page says so, and marks the wire that's cut off or else the clues that
+the loop misses. For a wire that's drawn on from the battery, that happens only if it stops at a
+crossing right behind the battery, and the next strand clears it.
+
+Saved work comes back as it was, except that a solved puzzle's pencil marks are dropped. A saved
+strand or note that breaks the rules is left out, and if one puzzle's work can't be read at all, only
+that is lost. A number always gives the same clues and battery.
+
 ## What's proved
 
 A *circuit* here is any closed wire on the board that keeps rules 2 and 3, as `is_circuit` in
 site/src/rules/circuit.stet defines it.
 
+**Puzzles**
+
 - Rule 1 holds for every circuit's lap counts.
-- Each number that the setter deduces is right for every circuit that fits what it reasoned from.
 - **Every puzzle has exactly one answer:** one circuit goes through its battery and fits its clues,
-  and no other does. That there's no other is proved from the deductions. That the answer keeps the
-  rules and fits is checked, by proved code, each time that a puzzle is made.
+  and no other does. That there's no other is proved from the deductions.
+- Rule 4: a puzzle's deductions fill each blank once, with the answer's number. Each rests only on the
+  clues and the deductions before it, and uses no technique that's harder than its level's.
+- The winder gives no number beyond three either way, and no puzzle's answer has one.
+- A puzzle's name in a link leads back to that level and number.
+
+**Hints**
+
+- There's a hint until the puzzle is solved. A strand or note that it calls wrong is there and is
+  wrong. It gives a number or a strand only when there's no mistake, and that is missing and is right.
+  Following it clears or fills that one edge or cell, and changes nothing else.
+- A deduction's reasons are true of the board. Each limit follows from the cell that it names, a
+  collision is at the peg that it names, a short circuit's loop closes and leaves wire out, and a dead
+  end's neighbor has no number left. Every other number within the limits is ruled out in one of those
+  ways. The proof stops before the reasons are put into words or drawn.
+
+**The player's work**
+
 - The test for a win accepts a wire exactly when it's a circuit that fits the battery and the clues.
 - The player's wire stays on the board, has the battery in it, and never has two strands on one edge.
   Pencil never covers a clue.
+- Within those rules, each move does what was asked to its edge or cell, and changes no other.
+- Right wire and right notes are never said to collide, to misfit or to differ by more than one. While
+  the wire is unfinished, they're said to have no fault at all unless a crossing is half laid.
+- Work that's recorded comes back as it was, apart from a solved puzzle's pencil marks. Recording it
+  takes away no solved mark, and changes no other puzzle's work or mark. The proof stops before JSON
+  and the browser's storage.
 
-These say nothing of a call that panics or never ends, and the prover assumes that a few small
-helpers, such as the one that finds a strand's far end, return.
+These say nothing of a call that panics or never ends, and the prover assumes that ten functions that
+the claims call, such as the one that finds a strand's far end, return.
+
+## What's checked as it runs
+
+- Each time that a puzzle is made, proved code checks that its answer keeps the rules, fits the clues
+  and circles no cell more than three times, and refuses the puzzle otherwise.
+- The winder checks that its first coil has three turns at most, and a hint checks that the sketch
+  belongs to its puzzle.
 
 ## What's only tested
 
-- That the setter finds a puzzle at all, that its deductions fill every blank, that it suits its
-  level, and that a number always gives the same puzzle. A sample of each level is tried, and its lap
-  counts are compared with the angle that the wire sweeps out.
-- That hints lead from any sketch to the answer, and that their words and marks match the deductions.
-- The marks and messages for broken rules.
+- That the setter finds a puzzle at all, and that it's hard enough for its level. A sample of each
+  level is tried, and its lap counts are compared with the angle that the wire sweeps out.
+- That a number always gives the same clues and battery. pins/digests.txt covers every puzzle.
+  `stet test --scripts` sets a tenth of them again, and slow/every-puzzle.sh sets them all. Both run
+  the setter as native code, and one puzzle of each level is pinned on the page itself.
+- That a hint's words match its reasons. A test reads each sentence of the hints that fill in 100
+  puzzles, and checks it against the board.
+- That hints find every number before they lay wire.
+- That each broken rule is noticed and marked in the right places, exactly which loops right wire is
+  faulted for, and that the finished answer has no fault.
+- That a save survives JSON, and what's kept of a damaged one.
 - Everything on the page: what a drag, a click or a key does, what's drawn, the magnets' speeds,
   undo, addresses and saving. What a screen reader is given is tested as text, but not with a reader.
 
@@ -82,7 +130,7 @@ All of it is in site/src.
 | views/ | What's drawn |
 
 Any change to the winder, the setter or the deductions may change which puzzle a number gives, and so
-spoil links and saved work. A test pins two puzzles to warn of that.
+spoil links and saved work. Run slow/every-puzzle.sh after such a change, or a new version of Stet.
 
 The page uses Stet's look, icons, dialog, tooltips, shortcuts and extra/undo. It leaves out tabs,
 since levels are links with their own addresses; toasts, since a message about the board should last
