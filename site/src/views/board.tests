@@ -1,0 +1,43 @@
+import test_tabs { css, open_tab, wait }
+import ../player { click_at, draw, point }
+
+with test_tabs
+
+// What's said beside the board, or under it on a narrow screen.
+type Message = hint | fault | win
+
+test "the board stays where it is, whatever a press does to the messages around it" {
+  set_time_limit(120s)
+  (width, height) = each((1280, 800), (1366, 650), (768, 1280))
+  (message, target) = each(
+    (Message.hint, "the board"),
+    (Message.hint, "Pencil 1"),
+    (Message.hint, "Pencil in 1"),
+    (Message.hint, "Close the hint"),
+    (Message.fault, "the board"),
+    (Message.fault, "Undo"),
+    (Message.win, "Start over"),
+  )
+
+  tab = open_tab("/?puzzle=lesson-7")
+  tab.resize(width, height)
+  tab.set_frame_rate(5)
+  match message {
+    :hint => {
+      click_at(tab, 1.5, 0.5)
+      for _ in 0..2 { tab.press("h") }
+    }
+    :fault => draw(tab, 1, 0, "SWN")
+    :win => draw(tab, 1, 0, "ESESSWNWNWN")
+  }
+
+  expect tab.is_visible("It's alive!") == (message == :win)
+  tab.scroll_by(css(".guide"), 0.0, 2000.0)
+  if target == "the board" { point(tab, 0.5, 1.0) } else { tab.hover(target) }
+  (board, said) = (tab.bounding_box(css("#board")), tab.texts(css(".notes")))
+  tab.pointer_down()
+  tab.pointer_up()
+  wait(200ms)
+  expect tab.texts(css(".notes")) != said
+  expect tab.bounding_box(css("#board")) == board
+}
