@@ -23,7 +23,6 @@ h2, h3 { font-family: var(--font-heading); }
   grid-template-columns: calc(var(--board-width) + 27rem);
   place-content: start center;
   gap: 1.25rem;
-  min-height: 100dvh;
   padding: 0.9rem 1rem 1rem;
   background: radial-gradient(70rem 40rem at 35% 0%, #2d2017, #15110e 75%);
 }

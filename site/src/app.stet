@@ -1,3 +1,4 @@
+import page
 import site
 import widgets/tooltips
 import ./game
@@ -12,7 +13,16 @@ import ./views/tools { Tools }
 const config = site.Config { base: "./" }
 
 view Page() {
-  <div class="page dark" on.keydown={keys.run_shortcut(event)}>
+  // If a shorter message made the page too short for where it's scrolled to, the board would jump
+  // under the player's hand. So each press keeps the page long enough to stay where it is.
+  var scrolled_at_press = 0.0
+
+  <div
+    class="page dark"
+    style.min-height="calc(100dvh + {@scrolled_at_press}px)"
+    on.pointerdown={@scrolled_at_press = distance_scrolled()}
+    on.keydown={keys.run_shortcut(event)}
+  >
     <header class="masthead">
       <h1>"Turns of Copper Wire"</h1>
       <Shelves/>
@@ -34,4 +44,9 @@ view Page() {
     </main>
     <tooltips.Tooltips/>
   </div>
+}
+
+fn distance_scrolled() -> F64 {
+  top = page.rect(".page")?.y else panic("the page is drawn")
+  max(-top, 0.0)
 }
