@@ -1,4 +1,4 @@
-import test_tabs { css, open_tab }
+import test_tabs { css, open_tab, wait }
 import ./player { numbers_shown, shows_wire, write_in }
 import ./rules/helpers { walk }
 
@@ -13,6 +13,15 @@ test "digits pencil in the picked cell, after a minus for a negative" {
   expect numbers_shown(tab) == "2 −3 −1 1 1 . 1 . −1"
   for key in ["ctrl+z", "ctrl+z", "ctrl+z", "ctrl+shift+z"] { tab.press(key) }
   expect numbers_shown(tab) == "2 −3 −1 1 1 . 1 . −1"
+}
+
+test "a minus waits for its digit" {
+  tab = open_tab("/?puzzle=lesson-4")
+  tab.press_in(css("#board"), "right")
+  tab.press("-")
+  wait(2s)
+  tab.press("1")
+  expect numbers_shown(tab) == "−1 . −1 1 1 . 1 . −1"
 }
 
 test "Delete rubs out, as Backspace does" {
