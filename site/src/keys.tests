@@ -24,6 +24,44 @@ test "a minus waits for its digit" {
   expect numbers_shown(tab) == "−1 . −1 1 1 . 1 . −1"
 }
 
+type Key = minus | digit(Digit) | shift | left | right | backspace | escape
+type Digit = Int where 0 <= it <= 3
+
+// The picked cell moves between A1 and B1, which are both blank.
+test "what's penciled depends on the keys and not on the pauses" (keys: List<(Key, Bool)>) {
+  tab = open_tab("/?puzzle=lesson-4")
+  tab.press_in(css("#board"), "right")
+  var notes: List<Text> = [".", "."], x = 0, sign = ""
+  for (key, pauses) in keys {
+    if pauses { wait(1m) }
+    if key == :right and x == 1 { continue }
+    tab.press(match key {
+      :minus => "-"
+      :digit(digit) => "{digit}"
+      :shift => "shift"
+      :left => "left"
+      :right => "right"
+      :backspace => "backspace"
+      :escape => "escape"
+    })
+
+    match key {
+      :digit(digit) => notes[x] = if digit == 0 { "0" } else { "{sign}{digit}" }
+      :backspace => notes[x] = "."
+      :left => x = 0
+      :right => x = 1
+      else => {}
+    }
+
+    // A French keyboard needs Shift between the minus and its digit.
+    if key != :shift {
+      sign = if key == :minus { "−" } else { "" }
+    }
+
+    expect numbers_shown(tab) == "{notes.join(" ")} −1 1 1 . 1 . −1"
+  }
+}
+
 test "Delete rubs out, as Backspace does" {
   tab = open_tab("/?puzzle=lesson-4")
   write_in(tab, 0, 0, "1")
