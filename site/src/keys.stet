@@ -4,13 +4,12 @@ import ./game
 import ./hints
 import ./rules/grid { Heading, most_laps }
 import ./rules/sketch { Note }
-import ./words
 
-pub type Action = pencil(Note?) | undo | redo | hint | close_hint
+pub type Action = digit(Note) | minus | rub_out | undo | redo | hint | close_hint
 
 // These are on the help sheet. The digits would crowd it, so a sentence covers them.
 pub const listed: List<Command<Action>> = [
-  Command { id: :pencil(none), label: "Rub out", keys: "backspace" },
+  Command { id: :rub_out, label: "Rub out", keys: "backspace" },
   Command { id: :undo, label: "Undo", keys: "mod+z" },
   Command { id: :redo, label: "Redo", keys: "mod+shift+z" },
   Command { id: :hint, label: "Hint, and its next stage", keys: "h" },
@@ -21,11 +20,11 @@ const commands = listed + pencil_commands()
 
 fn pencil_commands() -> List<Command<Action>> {
   var found: List<Command<Action>> = [
-    Command { id: :pencil(none), label: "Rub out", keys: "delete" },
+    Command { id: :rub_out, label: "Rub out", keys: "delete" },
+    Command { id: :minus, label: "Make the next digit negative", keys: "-" },
   ]
-  for number in -most_laps..=most_laps {
-    keys = if number < 0 { "- {-number}" } else { "{number}" }
-    found.push(Command { id: :pencil(number), label: "Pencil {words.signed(number)}", keys })
+  for digit in 0..=most_laps {
+    found.push(Command { id: :digit(digit), label: "Pencil {digit}", keys: "{digit}" })
   }
 
   found
@@ -33,10 +32,25 @@ fn pencil_commands() -> List<Command<Action>> {
 
 var listener = shortcuts.Listener()
 
+// "- 1" isn't a shortcut, since the listener would forget the minus if the digit were slow to come.
+var last_key_was_minus = false
+
+// A minus belongs to the cell that it was typed in, and a click may have moved on from that.
+task forget_minus {
+  restart on game.selected, game.sketch
+
+  @last_key_was_minus = false
+}
+
 pub fn run_shortcut(event: KeyEvent) {
+  // Shift by itself doesn't count as a key, since some keyboards need it for a digit.
+  if shortcuts.keys_of(event) is none { return }
+  is_negative = replace(edit @last_key_was_minus, false)
   action = @listener.press(event, commands) else return
   match action {
-    :pencil(note) => game.pencil(note)
+    :digit(digit) => game.pencil(if is_negative { -digit } else { digit })
+    :minus => @last_key_was_minus = true
+    :rub_out => game.pencil(none)
     :undo => game.undo_step()
     :redo => game.redo_step()
     :hint => hints.advance()

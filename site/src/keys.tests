@@ -1,5 +1,5 @@
 import test_tabs { css, open_tab, wait }
-import ./player { numbers_shown, shows_wire, write_in }
+import ./player { click_at, numbers_shown, shows_wire, write_in }
 import ./rules/helpers { walk }
 
 with test_tabs
@@ -22,6 +22,18 @@ test "a minus waits for its digit" {
   wait(2s)
   tab.press("1")
   expect numbers_shown(tab) == "−1 . −1 1 1 . 1 . −1"
+}
+
+test "a minus is forgotten once the pad has been used, or another cell is clicked" {
+  tab = open_tab("/?puzzle=lesson-4")
+  click_at(tab, 0.5, 0.5)
+  tab.press("-")
+  tab.click("Pencil 2")
+  tab.press("1")
+  tab.press("-")
+  click_at(tab, 1.5, 0.5)
+  tab.press("3")
+  expect numbers_shown(tab) == "1 3 −1 1 1 . 1 . −1"
 }
 
 type Key = minus | digit(Digit) | shift | left | right | backspace | escape
