@@ -1,5 +1,5 @@
 import test_tabs { css, open_tab, wait }
-import ../player { click_at, draw, point }
+import ../player { click_at, draw, point, write_in }
 
 with test_tabs
 
@@ -40,4 +40,11 @@ test "the board stays where it is, whatever a press does to the messages around 
   wait(200ms)
   expect tab.texts(css(".notes")) != said
   expect tab.bounding_box(css("#board")) == board
+}
+
+test "a solved board reads out a cell's number, and not the wrong one that was penciled there" {
+  tab = open_tab("/?puzzle=lesson-7")
+  write_in(tab, 1, 0, "−3")
+  draw(tab, 1, 0, "ESESSWNWNWN")
+  expect tab.has_text(css("#selection"), "B1, 1.")
 }
