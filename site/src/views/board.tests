@@ -48,3 +48,31 @@ test "a solved board reads out a cell's number, and not the wrong one that was p
   draw(tab, 1, 0, "ESESSWNWNWN")
   expect tab.has_text(css("#selection"), "B1, 1.")
 }
+
+test "each cell is read out as it's drawn, before and after the circuit closes" {
+  set_time_limit(120s)
+  tab = open_tab("/?puzzle=lesson-4")
+  tab.set_frame_rate(5)
+  write_in(tab, 2, 1, "2")
+  write_in(tab, 0, 0, "1")
+  is_solved = each(false, true)
+  if is_solved { draw(tab, 1, 0, "SEENWSSSENWWSWNNN") }
+  expect tab.is_visible("It's alive!") == is_solved
+  tab.focus(css("#board"))
+  var heard = Set<Text>()
+  for key in ["up", "right", "right", "down", "left", "left", "down", "right", "right"] {
+    tab.press(key)
+    (name, some(said)) = tab.texts(css("#selection"))[0].cut('.').0.cut_text(", ") else {
+      panic("a cell's name comes first")
+    }
+
+    drawn = "#board {if is_solved { ".dial" } else { ".cell" }}[data-cell={name}]"
+    number = tab.texts(css(drawn))[0]
+    kind = if tab.count(css("{drawn}.penciled")) == 1 { "penciled" } else { "clue" }
+    expect said
+      == if is_solved { number } else if number == "" { "blank" } else { "{kind} {number}" }
+    heard.add(name)
+  }
+
+  expect heard.size == 9
+}
