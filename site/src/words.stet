@@ -1,4 +1,5 @@
 // How the page names numbers and places.
+import ./rules/circuit { laps }
 import ./rules/grid { Cell, Heading }
 import ./rules/sketch { Sketch }
 
@@ -12,10 +13,8 @@ pub fn column(x: Int) -> Text { "ABCDEFG"[x..x + 1] }
 pub fn cell_name(cell: Cell) -> Text { "{column(cell.x)}{cell.y + 1}" }
 
 // What a screen reader says of a cell: its number, and the wire along its sides.
-pub fn describe_cell(sketch: Sketch, cell: Cell) -> Text {
-  kind = if sketch.notes.has(cell) { "penciled" } else { "clue" }
-  number = sketch.numbers().at(cell).map(number => "{kind} {signed(number)}") else "blank"
-  var text = "{cell_name(cell)}, {number}."
+pub fn describe_cell(sketch: Sketch, cell: Cell, is_solved: Bool) -> Text {
+  var text = "{cell_name(cell)}, {describe_number(sketch, cell, is_solved)}."
   for side in Heading.all {
     for strand in [cell.side(side), cell.side(side).reversed()] {
       if sketch.strands.has(strand) {
@@ -26,4 +25,11 @@ pub fn describe_cell(sketch: Sketch, cell: Cell) -> Text {
   }
 
   text
+}
+
+// A solved board shows the wire's laps in every cell, whatever was penciled there.
+fn describe_number(sketch: Sketch, cell: Cell, is_solved: Bool) -> Text {
+  if is_solved { return signed(laps(sketch.strands.keys(), cell)) }
+  number = sketch.numbers().at(cell) else return "blank"
+  "{if sketch.notes.has(cell) { "penciled" } else { "clue" }} {signed(number)}"
 }

@@ -49,7 +49,7 @@ pub view Board() {
       }
     </svg>
     <p class="sr-only" id="selection" aria-live="polite">
-      if game.selected is some(cell) { {words.describe_cell(game.sketch, cell)} }
+      if game.selected is some(cell) { {words.describe_cell(game.sketch, cell, game.is_solved)} }
     </p>
   </div>
 }
