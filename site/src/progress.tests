@@ -118,6 +118,19 @@ test "one puzzle's unreadable work costs no other its work or its mark" {
   expect shows_wire(tab, walk(1, 0, "E")) and tab.texts(css(".picker .is-solved")) == ["1"]
 }
 
+test "a damaged or repeated solved mark costs no other mark, and no work" {
+  bad = each("3", `"lesson-1"`)
+  good = `{"strands":[{"from":{"x":1,"y":0},"heading":"east"}],"notes":[]}`
+  tab = open_blank_tab()
+  tab.store(
+    :local,
+    "copper-wire",
+    `{"solved":["lesson-1",` + bad + `],"unfinished":{"lesson-2":` + good + "}}",
+  )
+  tab.visit("/?puzzle=lesson-2")
+  expect shows_wire(tab, walk(1, 0, "E")) and tab.texts(css(".picker .is-solved")) == ["1"]
+}
+
 test "play goes on when nothing can be saved" {
   tab = open_tab("/")
   tab.set_storage_full(true)
