@@ -1,6 +1,6 @@
 import json
 import ./catalog
-import ./progress { Progress }
+import ./progress { Progress, read_save }
 import ./rules/helpers { Move }
 import ./rules/sketch { Sketch }
 
@@ -34,4 +34,27 @@ test "saves of several puzzles come back from JSON as they were left" (
     expect progress.sketch_of(entry, puzzles[i]) == sketches[i]
       and progress.has_solved(entry) == marks[i]
   }
+}
+
+const work = `{"strands":[{"from":{"x":1,"y":0},"heading":"south"}],"notes":[[{"x":0,"y":0},3]]}`
+
+// Some pieces of one save: what leads up to a value, the value, and what's left if it's lost.
+const pieces: List<(Text, Text, Text)> = [
+  (`"last_played":`, `"coil-2"`, `"last_played":""`),
+  (`"solved":`, all_marks, `"solved":[]`),
+  (`"spark-1",`, `"spark-2"`, `"spark-1"`),
+  (`"unfinished":`, all_work, `"unfinished":{}`),
+  (`,"coil-2":`, work, ""),
+]
+
+const all_marks = `["spark-1","spark-2","spark-3"]`
+const all_work = `{"coil-1":` + work + `,"coil-2":` + work + `,"coil-3":` + work + "}"
+
+test "damage to any one piece of a save costs that piece and no other" {
+  (lead, value, remains) = each(pieces)
+  junk = each("null", "true", "7", "1e30", "[7]", "[[]]", `{"strands":7}`)
+  save = `{"last_played":"coil-2","solved":` + all_marks + `,"unfinished":` + all_work + "}"
+  expect save.contains(lead + value)
+  expect read_save(save.replace(lead + value, lead + junk))
+    == json.decode<Progress>(save.replace(lead + value, remains))
 }
