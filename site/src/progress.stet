@@ -29,22 +29,22 @@ spec fn Work.is_record_of(self, sketch: Sketch) -> Bool {
 
 pub fn Progress.new() -> Progress { Progress {} }
 
-// A save whose puzzles' work hasn't been read yet.
-data Outline {
-  last_played: Text = "",
-  solved: Set<Text> = Set(),
-  unfinished: Map<Text, json.Tree> = Map(),
-}
-
-Outline is Json
-
-// If one puzzle's work can't be read, that's all that is lost.
+// If the last puzzle's name, a solved mark or a puzzle's work can't be read, that's all that is
+// lost.
 pub fn read_save(text: Str) -> Progress? {
   if json.try_decode<Progress>(text) is some(whole) { return whole }
-  outline = try json.try_decode<Outline>(text)
-  var progress = Progress { last_played: outline.last_played, solved: outline.solved }
-  for name, tree in outline.unfinished {
-    if json.try_decode<Work>(tree.json()) is some(work) { progress.unfinished[name] = work }
+  save = try json.try_decode<json.Tree>(text)
+  if save is not :object(_) { return none }
+  var progress = Progress { last_played: save.at("last_played").as_text() else "" }
+  for mark in save.list_at("solved") else [] {
+    if mark.as_text() is some(name) { progress.solved.add(name) }
+  }
+
+  if save.get("unfinished") is some(:object(works)) {
+    for i, name in works.names {
+      work = json.try_decode<Work>(works.values[i].json()) else continue
+      progress.unfinished[name] = work
+    }
   }
 
   progress
