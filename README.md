@@ -18,6 +18,22 @@ friend the same one. Your work is kept in the browser.
 
 It's written in Stet, whose pages are experimental. It has been tried only in Chromium.
 
+## Open questions for the owner
+
+- **Should right wire ever be marked as a fault?** In about three puzzles in ten, such as Spark no. 5,
+  a player who only follows hints is told for one move that the circuit is closed and misses clues.
+  That's true of what's drawn. Staying quiet would tell them that the wire is right, so it's kept.
+- **May a level repeat a puzzle?** Spark's 9,999 numbers give 6,170 different puzzles, and the first
+  repeat is no. 124, which is no. 43. Coil has 9,923 and Dynamo 9,994. Setting them again would spoil
+  links and saved work.
+- **Should Start over ask first?** Undo takes it back only until the player reloads or opens another
+  puzzle. A solved puzzle's pencil marks are lost at that point too.
+- **Should the page say when it can't use a link or a save?** A link that names no puzzle, such as
+  `?puzzle=Spark-2`, opens the last one that was played. A save that isn't a JSON object starts afresh,
+  and the old text is kept in the browser as `copper-wire.unread`. Neither gives a message.
+- **Should marks on the board be put into words?** A fault or a hint about a strand says only that it's
+  "marked", so a screen reader can't say where it is.
+
 ## Playing
 
 - **Drag** from peg to peg to lay wire, and drag against a strand to take it up. Clicking an edge
@@ -49,8 +65,11 @@ the loop misses. For a wire that's drawn on from the battery, that happens only 
 crossing right behind the battery, and the next strand clears it.
 
 Saved work comes back as it was, except that a solved puzzle's pencil marks are dropped. A saved
-strand or note that breaks the rules is left out, and if one puzzle's work can't be read at all, only
-that is lost. A number always gives the same clues and battery.
+strand or note that breaks the rules is left out, and if a solved mark or one puzzle's work can't be
+read at all, only that is lost. A number always gives the same clues and battery.
+
+The board never moves under the player's hand when a message comes or goes. A typed minus waits for
+the next key however long that takes, unless the player picks another cell or changes the board.
 
 ## What's proved
 
