@@ -115,3 +115,21 @@ test "a hint rings the cell that it names, for a wrong note and for a step acros
   expect tab.texts(css(".nudge")) == ["Look at C2, and step across your wire."]
   expect tab.attribute(css(".ring"), "transform") == "translate(250 150)"
 }
+
+test "a player who only follows hints finishes, and never sees a fault" {
+  set_time_limit(120s)
+  name = each("spark-5", "coil-8", "dynamo-7", "turbine-16")
+  tab = open_tab("/?puzzle={name}")
+  var moves = List<Text>()
+  while tab.texts(css("#hint")) is [stage] {
+    if stage.starts_with("Pencil in") { moves.push("number") }
+    if stage == "Lay it" { moves.push("strand") }
+    tab.press("h")
+    expect tab.count(css(".has-fault, .miscount, .unreached, .wrong")) == 0
+  }
+
+  expect tab.is_visible("It's alive!")
+  if name == "spark-5" {
+    expect moves == List<Text>.filled(8, "number") + List<Text>.filled(27, "strand")
+  }
+}
