@@ -2,6 +2,7 @@
 import ./circuit { Circuit, laps, step_rule }
 import ./deduction { Deduction, next_deduction }
 import ./grid { Cell, Strand }
+import ./inspection { inspect }
 import ./numbers { Numbers, known_is_right }
 import ./position { Position }
 import ./puzzle { Puzzle }
@@ -57,6 +58,11 @@ pub fn next_hint(puzzle: Puzzle, sketch: Sketch) -> Hint? {
     sketch.is_part_of(puzzle.answer)
   }
 
+  // The strand that it gives leaves a fault only if every missing strand would.
+  claim if result is some(:missing_strand(given)) and leaves_a_fault(sketch, given) {
+    every other in puzzle.answer.path { sketch.strands.has(other) or leaves_a_fault(sketch, other) }
+  }
+
   if sketch.solves(puzzle) { return none }
   path = puzzle.answer.path
   for cell, note in sketch.notes {
@@ -87,6 +93,12 @@ pub fn next_hint(puzzle: Puzzle, sketch: Sketch) -> Hint? {
   }
 
   :missing_strand(try path.first_where(strand => not sketch.strands.has(strand)))
+}
+
+fn leaves_a_fault(sketch: Sketch, strand: Strand) -> Bool {
+  var after = copy sketch
+  after.lay(strand)
+  inspect(after) is not none
 }
 
 fn step_across_wire(sketch: Sketch, numbers: Numbers) -> Hint? {

@@ -45,3 +45,20 @@ test "hints lead from any sketch to the answer, and lay only wire that the numbe
 
   expect sketch.solves(puzzle)
 }
+
+test "whatever right wire is laid, a hint's strand leaves a fault only if every other would" {
+  set_time_limit(120s)
+  var rng = random.new(each(1..=10))
+  puzzle = setter.set_puzzle(each(Level.all), rng.between(1, 9999))
+  path = puzzle.answer.path
+  var sketch = sketch_of(puzzle, rng.sample(path, rng.below(path.size)))
+  while next_hint(puzzle, sketch) is some(hint) {
+    laid = sketch.strands.keys()
+    hint.apply(edit sketch)
+    if hint is :missing_strand(_) and inspect(sketch) is not none {
+      for other in path {
+        expect laid.has(other) or inspect(sketch_of(puzzle, laid + [other])) is not none
+      }
+    }
+  }
+}
