@@ -20,9 +20,6 @@ It's written in Stet, whose pages are experimental. It has been tried only in Ch
 
 ## Open questions for the owner
 
-- **Should right wire ever be marked as a fault?** In about three puzzles in ten, such as Spark no. 5,
-  a player who only follows hints is told for one move that the circuit is closed and misses clues.
-  That's true of what's drawn. Staying quiet would tell them that the wire is right, so it's kept.
 - **May a level repeat a puzzle?** Spark's 9,999 numbers give 6,170 different puzzles, and the first
   repeat is no. 124, which is no. 43. Coil has 9,923 and Dynamo 9,994. Setting them again would spoil
   links and saved work.
@@ -63,6 +60,10 @@ crossing that has just the way in of one pass and the way out of the other is a 
 such corners close a loop, the page says so, and marks the wire that's cut off or else the clues that
 the loop misses. For a wire that's drawn on from the battery, that happens only if it stops at a
 crossing right behind the battery, and the next strand clears it.
+
+Hints lay wire one strand at a time, once every number is known. Each gives the first missing strand
+from the battery that leaves no fault marked, or simply the first if they all would leave one. So a
+player who starts afresh and only follows hints finishes, and never sees a fault.
 
 Saved work comes back as it was, except that a solved puzzle's pencil marks are dropped. A saved
 strand or note that breaks the rules is left out, and if a solved mark or one puzzle's work can't be

@@ -92,7 +92,13 @@ pub fn next_hint(puzzle: Puzzle, sketch: Sketch) -> Hint? {
     return :deduced(found)
   }
 
-  :missing_strand(try path.first_where(strand => not sketch.strands.has(strand)))
+  // Right wire can close a loop at a crossing that's half laid, so such a strand waits its turn.
+  missing = path.filter(strand => not sketch.strands.has(strand))
+  for strand in missing {
+    if not leaves_a_fault(sketch, strand) { return :missing_strand(strand) }
+  }
+
+  :missing_strand(try missing.first())
 }
 
 fn leaves_a_fault(sketch: Sketch, strand: Strand) -> Bool {
