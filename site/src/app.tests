@@ -1,5 +1,5 @@
-import test_tabs { css, open_tab }
-import ./player { has_mark, numbers_shown }
+import test_tabs { css, open_blank_tab, open_tab, role }
+import ./player { draw, has_mark, numbers_shown, shows_wire }
 import ./rules/grid { Strand }
 import ./rules/helpers { walk }
 
@@ -100,4 +100,43 @@ test "the page fits a phone, and the board and its pad fit a laptop" {
 test "a visitor who presses anything can't break the page" {
   set_time_limit(120s)
   open_tab("/?puzzle=lesson-7").run_random_steps(60)
+}
+
+test "a link with capitals opens its puzzle, and neither it nor a bare address brings a notice" {
+  (address, heading) = each(("/?puzzle=Spark-2", "4 × 4 Spark no. 2"), ("/", "Lesson 1 One lap"))
+  tab = open_tab(address)
+  expect tab.texts(css("h2")) == [heading]
+  expect tab.count(role(:alert)) == 0
+}
+
+test "a link that names no puzzle says so, where a phone shows it without scrolling" {
+  tab = open_blank_tab()
+  tab.resize(390, 800)
+  tab.visit("/?puzzle={each("spark-10000", "lesson-8", "dynamo-12.")}")
+  expect tab.texts(css("h2")) == ["Lesson 1 One lap"]
+  expect tab.texts(role(:alert)) == ["That link names no puzzle, so here is Lesson 1."]
+  box = tab.bounding_box(role(:alert))
+  expect box.x >= 0.0 and box.x + box.width <= 390.0
+  expect box.y >= 0.0 and box.y + box.height <= 800.0
+}
+
+test "a bad link opens the last puzzle, and its notice stays until another opens or a reload" {
+  set_time_limit(120s)
+  notice = "That link names no puzzle, so here is Coil no. 3."
+  tab = open_tab("/?puzzle=coil-3")
+  draw(tab, 1, 1, "E")
+  tab.visit("/?puzzle=coil-0")
+  expect shows_wire(tab, walk(1, 1, "E")) and tab.texts(role(:alert)) == [notice]
+  draw(tab, 2, 1, "E")
+  tab.click("Coil")
+  expect shows_wire(tab, walk(1, 1, "EE")) and tab.texts(role(:alert)) == [notice]
+  if each(true, false) {
+    tab.click("Coil no. 4")
+    expect tab.count(role(:alert)) == 0
+    tab.back()
+  } else {
+    tab.reload()
+  }
+
+  expect tab.texts(css("h2")) == ["5 × 5 Coil no. 3"] and tab.count(role(:alert)) == 0
 }
