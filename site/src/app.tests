@@ -1,3 +1,4 @@
+import random { Rng }
 import test_tabs { css, open_blank_tab, open_tab, role }
 import ./player { draw, has_mark, numbers_shown, shows_wire }
 import ./rules/grid { Strand }
@@ -139,4 +140,49 @@ test "a bad link opens the last puzzle, and its notice stays until another opens
   }
 
   expect tab.texts(css("h2")) == ["5 × 5 Coil no. 3"] and tab.count(role(:alert)) == 0
+}
+
+fn with_some_capitals(link: Str, edit rng: Rng) -> Text {
+  var mixed = ""
+  for i in 0..link.size {
+    mixed += if rng.below(2) == 0 { link[i..i + 1].upper_ascii() } else { link[i..i + 1] }
+  }
+
+  mixed
+}
+
+test "any link opens the puzzle that it names, or else says that it names none" {
+  set_time_limit(120s)
+  (word, label, last) = each(
+    ("lesson", "Lesson", 7),
+    ("spark", "Spark no.", 9999),
+    ("coil", "Coil no.", 9999),
+    ("dynamo", "Dynamo no.", 9999),
+    ("turbine", "Turbine no.", 9999),
+  )
+
+  var rng = random.new(each(1, 2))
+  number = rng.between(1, last)
+  good = "{word}-{number}"
+  bad: List<Text> = [
+    "",
+    word,
+    "{word}-0",
+    "{word}-{last + 1}",
+    "{word}{number}",
+    "{good})",
+    "{good}%E2%80",
+  ]
+  tab = open_blank_tab()
+  for name in [good] + bad {
+    (lead, tail) = (["", "from=mail&"][rng.below(2)], ["", "#top"][rng.below(2)])
+    tab.visit(with_some_capitals("/?{lead}puzzle={name}{tail}", edit rng))
+    opened = tab.attribute(css(".picker [aria-current]"), "aria-label")
+    if name == good {
+      expect opened == "{label} {number}" and tab.count(role(:alert)) == 0
+    } else {
+      expect opened == "Lesson 1"
+      expect tab.texts(role(:alert)) == ["That link names no puzzle, so here is Lesson 1."]
+    }
+  }
 }
