@@ -25,9 +25,8 @@ It's written in Stet, whose pages are experimental. It has been tried only in Ch
   links and saved work.
 - **Should Start over ask first?** Undo takes it back only until the player reloads or opens another
   puzzle. A solved puzzle's pencil marks are lost at that point too.
-- **Should the page say when it can't use a link or a save?** A link that names no puzzle, such as
-  `?puzzle=Spark-2`, opens the last one that was played. A save that isn't a JSON object starts afresh,
-  and the old text is kept in the browser as `copper-wire.unread`. Neither gives a message.
+- **Should the page say when it can't use a save?** A save that isn't a JSON object starts afresh
+  with no message, and the old text is kept in the browser as `copper-wire.unread`.
 - **Should marks on the board be put into words?** A fault or a hint about a strand says only that it's
   "marked", so a screen reader can't say where it is.
 
@@ -64,6 +63,10 @@ crossing right behind the battery, and the next strand clears it.
 Hints lay wire one strand at a time, once every number is known. Each gives the first missing strand
 from the battery that leaves no fault marked, or simply the first if they all would leave one. So a
 player who starts afresh and only follows hints finishes, and never sees a fault.
+
+Capitals in a link's `puzzle=` and the name after it don't matter. If that names no puzzle, the page
+opens the last one that was played, or else Lesson 1, and says so until the player opens another or
+reloads. An address with no `puzzle=` opens the same one, with no notice.
 
 Saved work comes back as it was, except that a solved puzzle's pencil marks are dropped. A saved
 strand or note that breaks the rules is left out, and if a solved mark or one puzzle's work can't be

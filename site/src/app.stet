@@ -6,7 +6,7 @@ import ./keys
 import ./views/advice { HintCard }
 import ./views/board { Board }
 import ./views/guide { Guide }
-import ./views/shelves { Introduction, Picker, Shelves }
+import ./views/shelves { BadLinkNotice, Introduction, Picker, Shelves }
 import ./views/status { Status }
 import ./views/tools { Tools }
 
@@ -30,6 +30,7 @@ view Page() {
     <main>
       <div class="about">
         <Picker/>
+        <BadLinkNotice/>
         <Introduction/>
       </div>
       <div class="bench" on.keydown={keys.steer(event)}>

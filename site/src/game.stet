@@ -1,6 +1,7 @@
 // The puzzle that's being played, and every way to change the player's sketch of it.
 import router
 import storage
+import url
 import extra/undo
 import ./catalog { Entry }
 import ./pointing { Spot }
@@ -26,6 +27,9 @@ pub var sketch = @progress.sketch_of(@entry, @puzzle)
 pub var history = undo.History<Sketch>.new()
 pub var selected: Cell? = none
 
+// Whether this puzzle is open because a link named none.
+pub var is_from_bad_link = false
+
 // What's proved of hints and saves takes this for granted.
 tested claim @sketch.clues == @puzzle.clues
 
@@ -47,13 +51,24 @@ pub live fault: Fault? = match inspection.inspect(@sketch) {
 pub live can_pencil =
   not @is_solved and @selected is some(cell) and @puzzle.clues.numbers.at(cell) is none
 
-fn in_address() -> Entry? { catalog.named(try router.query("puzzle")) }
+// What follows `puzzle=`, in small letters. `router.query` would miss it after `PUZZLE=`.
+fn name_in_address() -> Text? {
+  query = try router.url.cut('#').0.cut('?').1
+  param = try url.parse_query(query).first_where(param => param.name.lower_ascii() == "puzzle")
+  param.value.lower_ascii()
+}
+
+fn in_address() -> Entry? { catalog.named(try name_in_address()) }
 
 // The address always names the puzzle, so links, bookmarks and Back all work.
 task follow_address {
   restart on router.url
 
-  wanted = in_address() else return router.replace("?puzzle={@entry.name()}")
+  wanted = in_address() else {
+    if name_in_address() is not none { @is_from_bad_link = true }
+    return router.replace("?puzzle={@entry.name()}")
+  }
+
   if wanted != @entry { open(wanted) }
 }
 
@@ -64,6 +79,7 @@ fn open(wanted: Entry) {
   @sketch = @progress.sketch_of(wanted, @puzzle)
   @history.clear()
   @selected = none
+  @is_from_bad_link = false
 }
 
 fn save() {

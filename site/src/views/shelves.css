@@ -60,6 +60,15 @@ p {
   color: #d8ccc0;
 }
 
+.bad-link {
+  padding: 0.5rem 0.75rem;
+  border: 1px solid #eda26866;
+  border-radius: 8px;
+  background: #eda26814;
+  color: var(--foreground);
+  font-size: 0.95rem;
+}
+
 @media (width < 56rem) {
   h2 { font-size: 1.4rem; }
   .shelves { flex: 1 0 100%; justify-content: space-between; order: 1; }

@@ -56,6 +56,12 @@ pub view Picker() {
   </nav>
 }
 
+pub view BadLinkNotice() {
+  if game.is_from_bad_link {
+    <p class="bad-link" role="alert">"That link names no puzzle, so here is {game.entry.label()}."</p>
+  }
+}
+
 table needs(technique: Technique) -> Str {
   :steps       => "Each follows from how far it is from the others, or from the battery."
   :corners     => "For some you'll need to rule out a checkerboard."
