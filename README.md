@@ -13,6 +13,7 @@ friend the same one. Your work is kept in the browser.
     stet test                   # needs Chromium
     stet prove
     slow/every-puzzle.sh        # sets all 39,996 puzzles again, in a few minutes
+    slow/every-hint.sh          # follows the hints through every puzzle, in a few minutes
     slow/planted-mistakes.py    # sees that the page's tests catch 21 mistakes
     stet release                # writes the site to site/dist
 
