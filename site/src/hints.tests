@@ -133,3 +133,18 @@ test "a player who only follows hints finishes, and never sees a fault" {
     expect moves == List<Text>.filled(8, "number") + List<Text>.filled(27, "strand")
   }
 }
+
+test "a hint about a strand says where it is, and which way it heads" {
+  tab = open_tab("/?puzzle=lesson-4")
+  draw(tab, 1, 0, "E")
+  tab.click("Hint")
+  expect tab.texts(css(".nudge")) == [
+    "The marked strand, heading east along B1's north side, isn't in the answer, at least not in that direction.",
+  ]
+  tab.click("Lesson 1")
+  draw(tab, 1, 0, "E")
+  tab.click("Hint")
+  expect tab.texts(css(".nudge")) == [
+    "Every number is known. The two beside the marked edge differ, so it carries wire, with the higher one on the current's right. That's a strand heading south along the edge between B1 and C1.",
+  ]
+}

@@ -1,6 +1,7 @@
 import test_tabs { css, open_tab }
 import ../player { begin_drag, draw, has_mark, write_in }
 import ../rules/helpers { walk }
+import ../rules/setter
 
 with test_tabs
 
@@ -65,4 +66,42 @@ test "all of a stray loop is marked, once the hand lets go" {
   dull = tab.attribute(css("#board .copper.dull:not(.bridge) .core"), "d") else ""
   expect dull.bytes.count(letter => letter == 'M') == 4
   expect tab.attribute(css(".unreached"), "d") == dull
+}
+
+test "right wire that closes early by hand is tagged, with three cells named and the rest counted" {
+  tab = open_tab("/?puzzle=spark-5")
+  plus = setter.set_puzzle(:spark, 5).clues.battery.to()
+  draw(tab, plus.x, plus.y, "SEEENNWWW")
+  expect tab.count(css(".miscount")) == 5
+  for name in ["A1", "B1", "D1", "B3", "C3"] {
+    expect tab.count(css(".miscount[data-cell={name}]")) == 1
+  }
+
+  expect tab.texts(css(".status-line")) == [
+    "The circuit is closed, but it misses 5 clues. The red tags count the laps that it really makes around A1, B1, D1 and 2 more. If there's more wire to come, cross at a corner.",
+  ]
+}
+
+test "a collision names its peg" {
+  tab = open_tab("/?puzzle=lesson-4")
+  draw(tab, 2, 0, "W")
+  expect tab.texts(css(".status-line")) == [
+    "Strands run against each other at the red spark on B1's northwest corner. Where wire meets wire, both have to go straight through.",
+  ]
+}
+
+test "a misfit names its edge" {
+  tab = open_tab("/?puzzle=lesson-4")
+  draw(tab, 0, 1, "S")
+  expect tab.texts(css(".status-line")) == [
+    "The wire that's marked in red doesn't fit along A2's west side. The number on the current's right has to be one more than the number on its left.",
+  ]
+}
+
+test "a cliff names its edge" {
+  tab = open_tab("/?puzzle=lesson-4")
+  write_in(tab, 1, 0, "1")
+  expect tab.texts(css(".status-line")) == [
+    "The numbers differ by more than one across the edge between B1 and C1, marked in red. An edge carries only one strand.",
+  ]
 }
