@@ -28,8 +28,6 @@ It's written in Stet, whose pages are experimental. It has been tried only in Ch
   puzzle. A solved puzzle's pencil marks are lost at that point too.
 - **Should the page say when it can't use a save?** A save that isn't a JSON object starts afresh
   with no message, and the old text is kept in the browser as `copper-wire.unread`.
-- **Should marks on the board be put into words?** A fault or a hint about a strand says only that it's
-  "marked", so a screen reader can't say where it is.
 
 ## Playing
 
@@ -60,6 +58,10 @@ crossing that has just the way in of one pass and the way out of the other is a 
 such corners close a loop, the page says so, and marks the wire that's cut off or else the clues that
 the loop misses. For a wire that's drawn on from the battery, that happens only if it stops at a
 crossing right behind the battery, and the next strand clears it.
+
+A fault's message names up to three of the places that it marks, and counts the rest. A hint about a
+strand names its edge and its heading. A cell is "B1", and a peg is "B1's northwest corner". An edge is
+"the edge between B1 and C1", or on the rim "B1's north side".
 
 Hints lay wire one strand at a time, once every number is known. Each gives the first missing strand
 from the battery that leaves no fault marked, or simply the first if they all would leave one. So a

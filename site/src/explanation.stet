@@ -1,19 +1,19 @@
 // Puts a hint into words.
 import ./rules/deduction { Deduction, Failure, Flaw, Survey, Technique }
-import ./rules/grid { Cell }
+import ./rules/grid { BoardSize, Cell }
 import ./rules/hint { Hint }
 import ./rules/limits { Limit }
 import ./rules/numbers { Numbers }
-import ./words { cell_name, signed }
+import ./words { cell_name, course, signed }
 
-// A nudge says where to look, and gives nothing away.
-pub fn nudge(hint: Hint) -> Text {
+// A nudge says where to look, and gives no number away.
+pub fn nudge(hint: Hint, size: BoardSize) -> Text {
   match hint {
     :wrong_note(cell) => "The number that you penciled in {cell_name(cell)} isn't right."
-    :wrong_strand(_) => "The marked strand isn't in the answer, at least not in that direction."
+    :wrong_strand(strand) => "The marked strand, {course(strand, size)}, isn't in the answer, at least not in that direction."
     :across(_, cell, _) => "Look at {cell_name(cell)}, and step across your wire."
     :deduced(found) => "Look at {cell_name(found.survey.cell)}, and {what_to_try(found.technique)}."
-    :missing_strand(_) => "Every number is known. The two beside the marked edge differ, so it carries wire, with the higher one on the current's right."
+    :missing_strand(strand) => "Every number is known. The two beside the marked edge differ, so it carries wire, with the higher one on the current's right. That's a strand {course(strand, size)}."
   }
 }
 

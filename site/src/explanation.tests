@@ -8,7 +8,7 @@ import ./rules/setter { Level }
 fn first_hint(rows: Str, strands: [Strand]) -> List<Text> {
   puzzle = puzzle_of(rows)
   found = hint.next_hint(puzzle, sketch_of(puzzle, strands)) else return []
-  [nudge(found)] + reasons(found, puzzle.clues.numbers).map(reason => reason.text)
+  [nudge(found, puzzle.size())] + reasons(found, puzzle.clues.numbers).map(reason => reason.text)
 }
 
 test "a number across the battery or a strand is explained by its side" {
@@ -185,7 +185,7 @@ fn read_failure(text: Str, failure: Failure, position: Position, cell: Cell) {
 
 // Follows a whole argument, and returns the cell and the one number that it leaves.
 fn read_argument(given: Hint, position: Position) -> (Cell, Int) {
-  cell = read_cell(between(nudge(given), "Look at ", ","))
+  cell = read_cell(between(nudge(given, position.numbers.size), "Look at ", ","))
   strand = if given is :across(laid, _, _) { laid } else { position.battery }
   lines = reasons(given, position.numbers)
   var open = List.filled_by(19, i => i - 9)

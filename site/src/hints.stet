@@ -10,6 +10,7 @@ pub var is_explained = false
 // The ruled-out number that the board is trying on.
 pub var supposed: Failure? = none
 
+pub live nudge = @shown.map(hint => explanation.nudge(hint, @known.size))
 pub live reasons = @shown.map(hint => explanation.reasons(hint, @known)) else []
 
 // The numbers that the hint reasons from, as they were when it was asked for.

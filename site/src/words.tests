@@ -79,7 +79,7 @@ fn expect_fault_names_its_marks(tab: BrowserTab) -> Text? {
 
 // Returns the label of the hint's button, if the hint is about a strand.
 fn expect_hint_names_its_strand(tab: BrowserTab) -> Text? {
-  tab.click("Hint")
+  tab.press("h")
   remedy = tab.texts(css("#hint"))[0]
   kind = match remedy {
     "Take it up" => "wrong"
@@ -128,23 +128,34 @@ fn Scribble.on(self, puzzle: Puzzle, edit rng: Rng) -> Sketch {
 
 test "a message names just what's marked, up to three places, and counts the rest" {
   set_time_limit(120s)
+  name = each("lesson-4", "spark-1", "coil-1", "dynamo-1", "turbine-1")
+  entry = catalog.named(name) else panic("it's a puzzle's name")
+  puzzle = entry.puzzle()
+  tab = open_tab("/?puzzle={name}")
   var rng = random.new(1), seen = Set<Text>()
-  for name in ["lesson-4", "spark-1", "coil-1", "dynamo-1", "turbine-1"] {
-    entry = catalog.named(name) else panic("it's a puzzle's name")
-    puzzle = entry.puzzle()
-    tab = open_tab("/?puzzle={name}")
-    for i in 0..40 {
-      // The page takes up each sketch as it would another tab's.
-      var saved = Progress()
-      saved.record(entry, Scribble.all[i % Scribble.all.size].on(puzzle, edit rng), false)
-      tab.store(:local, "copper-wire", json.encode(saved))
-      if expect_fault_names_its_marks(tab) is some(kind) { seen.add(kind) }
-      if expect_hint_names_its_strand(tab) is some(remedy) { seen.add(remedy) }
-      tab.press("escape")
-    }
-
-    tab.close()
+  for i in 0..40 {
+    // The page takes up each sketch as it would another tab's.
+    var saved = Progress()
+    saved.record(entry, Scribble.all[i % Scribble.all.size].on(puzzle, edit rng), false)
+    tab.store(:local, "copper-wire", json.encode(saved))
+    if expect_fault_names_its_marks(tab) is some(kind) { seen.add(kind) }
+    if expect_hint_names_its_strand(tab) is some(remedy) { seen.add(remedy) }
+    tab.press("escape")
   }
 
   expect seen.keys().sorted() == ["Lay it", "Take it up", "miscount", "spark", "unreached", "wrong"]
+}
+
+test "every peg and edge of every board has a name that leads back to it" {
+  (name, size) = each(("lesson", 3), ("spark", 4), ("coil", 5), ("dynamo", 6), ("turbine", 7))
+  tab = open_tab("/?puzzle={name}-1")
+  for from in grid.pegs(size) {
+    at = Point { x: from.x * 100, y: from.y * 100 }
+    expect read_places(tab, peg_name(from, size)) == [at]
+    for heading in Heading.all {
+      strand = Strand { from, heading }
+      middle = Point { x: at.x + heading.dx * 50, y: at.y + heading.dy * 50 }
+      if strand.is_on(size) { expect read_places(tab, edge_name(strand, size)) == [middle] }
+    }
+  }
 }

@@ -1,6 +1,5 @@
 // A hint, as a card beside the board and as marks on it.
 import icons { Icon }
-import ../explanation
 import ../hints
 import ../rules/deduction { Flaw }
 import ../rules/grid { Cell, Strand }
@@ -28,7 +27,7 @@ pub view HintCard() {
       }
     </div>
     <div aria-live="polite">
-      if hints.shown is some(hint) { <p class="nudge">{explanation.nudge(hint)}</p> }
+      if hints.nudge is some(nudge) { <p class="nudge">{nudge}</p> }
       if hints.is_explained { <Reasons/> }
     </div>
   </section>

@@ -1,5 +1,5 @@
 // A fault in the sketch, as marks on the board and as a sentence.
-import ../rules/grid { Peg, Strand }
+import ../rules/grid { BoardSize, Peg, Strand }
 import ../rules/inspection { Fault }
 import ../rules/sketch { Sketch }
 import ../words
@@ -41,12 +41,22 @@ pub view WrongEdge(strand: Strand) {
   <path class="wrong" d="M-30 0H30" transform={shapes.onto(strand)}/>
 }
 
-pub fn describe(fault: Fault) -> Text {
+pub fn describe(fault: Fault, size: BoardSize) -> Text {
+  places = words.list_places(place_names(fault, size))
   match fault {
-    :collisions(_) => "Strands run against each other at the red spark. Where wire meets wire, both have to go straight through."
-    :miscounts(miscounts) => "The circuit is closed, but it misses {miscounts.size.with_noun("clue", "clues")}. The red tags count the laps that it really makes. If there's more wire to come, cross at a corner."
-    :misfits(_) => "The wire that's marked in red doesn't fit. The number on the current's right has to be one more than the number on its left."
-    :cliffs(_) => "The numbers on either side of a red edge differ by more than one, and an edge carries only one strand."
-    :unreached(_) => "A loop has closed, and the current can't reach the wire that's marked in blue. It all has to be one circuit, so cross at a corner or take some up."
+    :collisions(pegs) => "Strands run against each other at the red {if pegs.size == 1 { "spark" } else { "sparks" }} on {places}. Where wire meets wire, both have to go straight through."
+    :miscounts(miscounts) => "The circuit is closed, but it misses {miscounts.size.with_noun("clue", "clues")}. The red tags count the laps that it really makes around {places}. If there's more wire to come, cross at a corner."
+    :misfits(_) => "The wire that's marked in red doesn't fit along {places}. The number on the current's right has to be one more than the number on its left."
+    :cliffs(_) => "The numbers differ by more than one across {places}, marked in red. An edge carries only one strand."
+    :unreached(_) => "A loop has closed, and the current can't reach the wire that's marked in blue along {places}. It all has to be one circuit, so cross at a corner or take some up."
+  }
+}
+
+fn place_names(fault: Fault, size: BoardSize) -> List<Text> {
+  match fault {
+    :collisions(pegs) => pegs.map(peg => words.peg_name(peg, size))
+    :miscounts(miscounts) => miscounts.map(miscount => words.cell_name(miscount.cell))
+    :misfits(strands) | :cliffs(strands) | :unreached(strands) =>
+      strands.map(strand => words.edge_name(strand, size))
   }
 }

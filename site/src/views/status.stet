@@ -24,7 +24,7 @@ pub view Status() {
         "On to {game.entry.next().label()}"
       </a>
     } else if game.fault is some(fault) {
-      <p>{faults.describe(fault)}</p>
+      <p>{faults.describe(fault, game.puzzle.size())}</p>
     } else if @laid == 0 {
       <p>"The circuit is open. Drag along the grid to lay wire, and drag back to take it up."</p>
     } else {
