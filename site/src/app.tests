@@ -186,3 +186,14 @@ test "any link opens the puzzle that it names, or else says that it names none" 
     }
   }
 }
+
+test "a solved puzzle doesn't say that numbers are missing, until it's started over" {
+  set_time_limit(120s)
+  tab = open_tab("/?puzzle=spark-5")
+  for _ in 0..8 * 3 + 27 * 2 { tab.press("h") }
+  expect tab.is_visible("It's alive!") and not tab.screen().contains("missing")
+  tab.reload()
+  expect tab.is_visible("It's alive!") and not tab.screen().contains("missing")
+  tab.click("Start over")
+  expect tab.screen().contains("| 8 numbers are missing.")
+}
