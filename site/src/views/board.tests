@@ -1,5 +1,10 @@
-import test_tabs { css, open_tab, wait }
-import ../player { click_at, draw, point, write_in }
+import json
+import test_tabs { css, open_blank_tab, open_tab, wait }
+import ../catalog { Entry }
+import ../player { click_at, draw, point, trace_path, write_in }
+import ../progress { Progress }
+import ../rules/setter { Level }
+import ../rules/sketch { Sketch }
 
 with test_tabs
 
@@ -75,4 +80,30 @@ test "each cell is read out as it's drawn, before and after the circuit closes" 
   }
 
   expect heard.size == 9
+}
+
+test "numbers are said to be missing just while a board is unsolved, and that never moves it" {
+  set_time_limit(120s)
+  (level, width) =
+    each((Level.spark, 320), (Level.coil, 390), (Level.dynamo, 768), (Level.turbine, 1280))
+  entry = Entry { shelf: :level(level), number: 1 }
+  puzzle = entry.puzzle()
+  (path, last) = (puzzle.answer.path, puzzle.answer.path.size - 1)
+  var saved = Progress()
+  saved.record(entry, Sketch.drawn(puzzle.clues, path[..last]), false)
+
+  // A bad link brings its notice too, which is above the board on a narrow screen.
+  tab = open_blank_tab()
+  tab.resize(width, 1200)
+  tab.store(:local, "copper-wire", json.encode(saved))
+  tab.visit("/?puzzle={each(entry.name(), "fuse-1")}")
+  tab.set_frame_rate(5)
+  board = tab.bounding_box(css("#board"))
+  steps = [("the last strand", true), ("Undo", false), ("Redo", true), ("Start over", false)]
+  for (step, is_solved) in steps {
+    if step == "the last strand" { trace_path(tab, path[last..]) } else { tab.click(step) }
+    expect tab.is_visible("It's alive!") == is_solved
+    expect tab.screen().contains("missing") == not is_solved
+    expect tab.bounding_box(css("#board")) == board
+  }
 }
