@@ -51,7 +51,8 @@ It's written in Stet, whose pages are experimental. It has been tried only in Ch
 
 The brief leaves some things open. Here the battery's place and direction are given, a wire stays
 within the board's outer edge, and no cell is circled more than three times. A solved board takes no
-more wire until you undo or start over, and it keeps its mark as solved even then.
+more wire until you undo or start over, and it keeps its mark as solved even then. While it's solved,
+the page doesn't say that numbers are missing.
 
 Faults are marked from the rules alone, never from the answer, so right wire can be marked too. A
 crossing that has just the way in of one pass and the way out of the other is a corner for now. If

@@ -195,5 +195,5 @@ test "a solved puzzle doesn't say that numbers are missing, until it's started o
   tab.reload()
   expect tab.is_visible("It's alive!") and not tab.screen().contains("missing")
   tab.click("Start over")
-  expect tab.screen().contains("| 8 numbers are missing.")
+  expect tab.screen().contains("\n8 numbers are missing.")
 }
