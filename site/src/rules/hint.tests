@@ -46,19 +46,34 @@ test "hints lead from any sketch to the answer, and lay only wire that the numbe
   expect sketch.solves(puzzle)
 }
 
+// Follows the hints to the end, and returns each strand of theirs that left a fault.
+fn follow_with_no_needless_fault(puzzle: Puzzle, strands: [Strand]) -> List<Strand> {
+  var sketch = sketch_of(puzzle, strands), faulted = List<Strand>()
+  while next_hint(puzzle, sketch) is some(hint) {
+    laid = sketch.strands.keys()
+    hint.apply(edit sketch)
+    if hint is :missing_strand(given) and inspect(sketch) is not none {
+      faulted.push(given)
+      for other in puzzle.answer.path {
+        expect laid.has(other) or inspect(sketch_of(puzzle, laid + [other])) is not none
+      }
+    }
+  }
+
+  expect sketch.solves(puzzle)
+  faulted
+}
+
 test "whatever right wire is laid, a hint's strand leaves a fault only if every other would" {
   set_time_limit(120s)
   var rng = random.new(each(1..=10))
   puzzle = setter.set_puzzle(each(Level.all), rng.between(1, 9999))
   path = puzzle.answer.path
-  var sketch = sketch_of(puzzle, rng.sample(path, rng.below(path.size)))
-  while next_hint(puzzle, sketch) is some(hint) {
-    laid = sketch.strands.keys()
-    hint.apply(edit sketch)
-    if hint is :missing_strand(_) and inspect(sketch) is not none {
-      for other in path {
-        expect laid.has(other) or inspect(sketch_of(puzzle, laid + [other])) is not none
-      }
-    }
-  }
+  _ = follow_with_no_needless_fault(puzzle, rng.sample(path, rng.below(path.size)))
+}
+
+test "when no one strand can open two stray loops, a hint goes on from the battery" {
+  puzzle = puzzle_of("1 1 0 -1 / 1 1 1 0 / 0 1 1 0 / -1 0 0 0")
+  loops = walk(3, 0, "SENW") + walk(0, 3, "SENW")
+  expect follow_with_no_needless_fault(puzzle, loops) == walk(1, 0, "ESE")
 }
