@@ -19,16 +19,6 @@ friend the same one. Your work is kept in the browser.
 
 It's written in Stet, whose pages are experimental. It has been tried only in Chromium.
 
-## Open questions for the owner
-
-- **May a level repeat a puzzle?** Spark's 9,999 numbers give 6,170 different puzzles, and the first
-  repeat is no. 124, which is no. 43. Coil has 9,923 and Dynamo 9,994. Setting them again would spoil
-  links and saved work.
-- **Should Start over ask first?** Undo takes it back only until the player reloads or opens another
-  puzzle. A solved puzzle's pencil marks are lost at that point too.
-- **Should the page say when it can't use a save?** A save that isn't a JSON object starts afresh
-  with no message, and the old text is kept in the browser as `copper-wire.unread`.
-
 ## Playing
 
 - **Drag** from peg to peg to lay wire, and drag against a strand to take it up. Clicking an edge
@@ -50,9 +40,14 @@ It's written in Stet, whose pages are experimental. It has been tried only in Ch
    loop that leaves wire out, and trying a number to see if it leaves a neighbor with none.
 
 The brief leaves some things open. Here the battery's place and direction are given, a wire stays
-within the board's outer edge, and no cell is circled more than three times. A solved board takes no
-more wire until you undo or start over, and it keeps its mark as solved even then. While it's solved,
-the page doesn't say that numbers are missing.
+within the board's outer edge, no cell is circled more than three times, and pencil never blocks a
+win. A solved board takes no more wire until you undo or start over, and it keeps its mark as solved
+even then. While it's solved, the page doesn't say how many numbers are missing.
+
+Every number keeps its puzzle, repeats and all. Spark's 9,999 numbers give 6,170 different puzzles,
+and the first repeat is no. 124, which is no. 43. Coil has 9,923 and Dynamo 9,994.
+
+Start over doesn't ask first. Undo takes it back until the player reloads or opens another puzzle.
 
 Faults are marked from the rules alone, never from the answer, so right wire can be marked too. A
 crossing that has just the way in of one pass and the way out of the other is a corner for now. If
@@ -74,7 +69,8 @@ reloads. An address with no `puzzle=` opens the same one, with no notice.
 
 Saved work comes back as it was, except that a solved puzzle's pencil marks are dropped. A saved
 strand or note that breaks the rules is left out, and if a solved mark or one puzzle's work can't be
-read at all, only that is lost. A number always gives the same clues and battery.
+read at all, only that is lost. A save that can't be read at all starts afresh with no message, and
+its text is kept in the browser as `copper-wire.unread`.
 
 The board never moves under the player's hand when a message comes or goes. A typed minus waits for
 the next key however long that takes, unless the player picks another cell or changes the board.
@@ -99,6 +95,8 @@ site/src/rules/circuit.stet defines it.
 - There's a hint until the puzzle is solved. A strand or note that it calls wrong is there and is
   wrong. It gives a number or a strand only when there's no mistake, and that is missing and is right.
   Following it clears or fills that one edge or cell, and changes nothing else.
+- The strand that a hint gives leaves a fault only if every missing strand would. Telling whether a
+  strand would leave one is only tested.
 - A deduction's reasons are true of the board. Each limit follows from the cell that it names, a
   collision is at the peg that it names, a short circuit's loop closes and leaves wire out, and a dead
   end's neighbor has no number left. Every other number within the limits is ruled out in one of those
@@ -116,8 +114,8 @@ site/src/rules/circuit.stet defines it.
   takes away no solved mark, and changes no other puzzle's work or mark. The proof stops before JSON
   and the browser's storage.
 
-These say nothing of a call that panics or never ends, and the prover assumes that ten functions that
-the claims call, such as the one that finds a strand's far end, return.
+These say nothing of a call that panics or never ends, and the prover assumes that eleven functions
+that the claims call, such as the one that finds a strand's far end, return.
 
 ## What's checked as it runs
 
@@ -135,12 +133,16 @@ the claims call, such as the one that finds a strand's far end, return.
   the setter as native code, and one puzzle of each level is pinned on the page itself.
 - That a hint's words match its reasons. A test reads each sentence of the hints that fill in 100
   puzzles, and checks it against the board.
-- That hints find every number before they lay wire.
+- That hints find every number before they lay wire, and that from a fresh start they finish with no
+  fault on the way. slow/every-hint.sh follows them through every puzzle.
+- That a fault's message and a hint about a strand name just what's marked. A test reads the places
+  back on 200 drawn sketches, and another reads back the name of every peg and edge.
 - That each broken rule is noticed and marked in the right places, exactly which loops right wire is
   faulted for, and that the finished answer has no fault.
 - That a save survives JSON, and what's kept of a damaged one.
 - Everything on the page: what a drag, a click or a key does, what's drawn, the magnets' speeds,
-  undo, addresses and saving. What a screen reader is given is tested as text, but not with a reader.
+  undo, addresses, a bad link's notice and saving. What a screen reader is given is tested as text,
+  but not with a reader.
 
 ## The code
 
@@ -160,6 +162,6 @@ Any change to the winder, the setter or the deductions may change which puzzle a
 spoil links and saved work. Run slow/every-puzzle.sh after such a change, or a new version of Stet.
 
 The page uses Stet's look, icons, dialog, tooltips, shortcuts and extra/undo. It leaves out tabs,
-since levels are links with their own addresses; toasts, since a message about the board should last
-as long as it's true; and extra/gestures, which turns several fingers into one pan or pinch, where
-wire has to follow just the first.
+since levels are links with their own addresses; toasts, since a message about the board or a link
+should last as long as it's true; and extra/gestures, which turns several fingers into one pan or
+pinch, where wire has to follow just the first.
