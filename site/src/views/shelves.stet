@@ -58,7 +58,9 @@ pub view Picker() {
 
 pub view BadLinkNotice() {
   if game.is_from_bad_link {
-    <p class="bad-link" role="alert">"That link names no puzzle, so here is {game.entry.label()}."</p>
+    <p class="bad-link" role="alert">
+      "That link names no puzzle, so here is {game.entry.label()}."
+    </p>
   }
 }
 
@@ -76,7 +78,9 @@ pub view Introduction() {
       <p>{lesson.advice}</p>
     } else if game.entry.shelf is :level(level) {
       <h2><small>"{level.size} × {level.size} "</small>{game.entry.label()}</h2>
-      <p class.is-unsaid={game.is_solved}>"{game.puzzle.deductions.size} numbers are missing. {needs(level.hardest)}"</p>
+      <p class.is-unsaid={game.is_solved}>
+        "{game.puzzle.deductions.size} numbers are missing. {needs(level.hardest)}"
+      </p>
     }
   </div>
 }
