@@ -24,6 +24,10 @@ It's written in Stet, whose pages are experimental. It has been tried only in Ch
 - **Drag** from peg to peg to lay wire, and drag against a strand to take it up. Clicking an edge
   lays a strand, then turns it around, then takes it up.
 - **Click a blank cell** and then a number, to pencil it in. Only the wire has to be right.
+- **Maybe** (M) is a switch. While it's on, a number is added to the picked cell's maybes, or removed
+  if it's there, so you can note "0 or 1".
+- **Try** (T) opens a trial, in which you can follow a guess. **Keep** (K) leaves the board as it
+  stands, and **Drop** (D) puts it back as it was.
 - **Hint** points out a mistake if you've made one. Otherwise it says where to look, then gives the
   reasoning and draws what goes wrong with each other number, and then makes the move.
 - **Controls** lists the keys. The whole game can be played from the keyboard.
@@ -67,13 +71,43 @@ Capitals in a link's `puzzle=` and the name after it don't matter. If that names
 opens the last one that was played, or else Lesson 1, and says so until the player opens another or
 reloads. An address with no `puzzle=` opens the same one, with no notice.
 
-Saved work comes back as it was, except that a solved puzzle's pencil marks are dropped. A saved
-strand or note that breaks the rules is left out, and if a solved mark or one puzzle's work can't be
-read at all, only that is lost. A save that can't be read at all starts afresh with no message, and
-its text is kept in the browser as `copper-wire.unread`.
+Saved work comes back as it was, with its maybes and any open trial, and reaches other tabs. A solved
+puzzle's pencil marks and maybes are dropped. A saved strand or note that breaks the rules is left
+out, and a damaged maybe costs all of its cell's maybes and nothing else. That goes for the board that
+a trial began with too. If that can't be read at all, the board comes back as it stood, with no trial
+open. If a solved mark or one puzzle's work can't be read at all, only that is lost. A save that can't
+be read at all starts afresh with no message, and its text is kept in the browser as
+`copper-wire.unread`.
 
-The board never moves under the player's hand when a message comes or goes. A typed minus waits for
-the next key however long that takes, unless the player picks another cell or changes the board.
+The board never moves under the player's hand when a message or a control comes or goes. A typed minus
+waits for the next key however long that takes, unless the player picks another cell or changes the
+board.
+
+### Maybes
+
+- The switch comes with the number pad, and is off whenever a puzzle opens.
+- Maybes are drawn small, lowest first, and read out as "B1, maybe −1, 0 or 1."
+- A cell has a penciled number or maybes, never both. Writing either replaces the other, and Rub out
+  clears either. Each change is one step of Undo. A clue takes none.
+- A maybe isn't a number, even when it's alone. No fault or deduction rests on one, and none blocks a
+  win.
+- Maybes that leave out their cell's true number are a mistake, which Hint offers to rub out. That
+  comes after a wrong number and before a wrong strand. Other maybes change no hint. A hint's number
+  is penciled in as a number, even with the switch on.
+
+### Trials
+
+- There's one trial at a time, and none opens on a solved board. While one is open the page says so,
+  and Keep and Drop take Try's place.
+- Each strand, number or cell's maybes that's on the board, and wasn't so when the trial began, is on
+  trial. It looks different by more than color, and is read out as "on trial".
+- Drop gives back exactly the board that the trial began with, whatever came between, reloads
+  included.
+- Try, Keep and Drop are each one step of Undo and Redo, so undoing Keep or Drop opens the same trial
+  again, with its work.
+- Faults and hints take the board as it stands, and a hint's move joins the trial.
+- Solving the puzzle keeps the trial and ends it. Start over ends it and clears everything, and is
+  offered even if there are only maybes or an open trial. Each is undone in one step, trial and all.
 
 ## What's proved
 
