@@ -1,4 +1,5 @@
-// The player's work on a puzzle: the wire that they've laid, and the numbers they've penciled in.
+// The player's work on a puzzle: the wire that they've laid, and the numbers and maybes that
+// they've penciled in.
 import ./circuit { Circuit, laps }
 import ./grid { Cell, Strand, most_laps }
 import ./numbers { Numbers }
@@ -11,6 +12,7 @@ pub type Sketch {
   pub readonly clues: Position,
   pub readonly strands: Set<Strand>,
   pub readonly notes: Map<Cell, Note>,
+  pub readonly maybes: Map<Cell, Set<Note>>,
 }
   // The battery stays where it is, and each edge of the board carries at most one strand.
   claim @strands.has(@clues.battery)
@@ -19,16 +21,20 @@ pub type Sketch {
   }
   // Pencil never covers a clue.
   claim every cell, _ in @notes { @clues.numbers.at(cell) is none }
+  // Nor do maybes, and a cell never has both those and a number.
+  claim every cell, numbers in @maybes {
+    @clues.numbers.at(cell) is none and not @notes.has(cell) and not numbers.is_empty()
+  }
 
 pub fn Sketch.new(clues: Position) -> Sketch {
-  claim result.clues == clues and result.notes.is_empty()
+  claim result.clues == clues and result.notes.is_empty() and result.maybes.is_empty()
   claim every strand: Strand { result.strands.has(strand) == (strand == clues.battery) }
 
-  Sketch { clues, strands: Set.of([clues.battery]), notes: Map() }
+  Sketch { clues, strands: Set.of([clues.battery]), notes: Map(), maybes: Map() }
 }
 
 pub fn Sketch.drawn(clues: Position, strands: [Strand]) -> Sketch {
-  claim result.clues == clues and result.notes.is_empty()
+  claim result.clues == clues and result.notes.is_empty() and result.maybes.is_empty()
   claim every strand in result.strands { strand == clues.battery or strands.has(strand) }
   claim every strand in strands {
     if can_be_laid(clues, strand) and not strands.has(strand.reversed()) {
@@ -47,18 +53,27 @@ pub spec fn can_be_laid(clues: Position, strand: Strand) -> Bool {
 
 // Whether all but this strand's edge is as it was before.
 pub spec fn Sketch.differs_only_along(self, before: Sketch, strand: Strand) -> Bool {
-  @clues == before.clues and identical(@notes, before.notes) and every other: Strand {
-    if @strands.has(other) != before.strands.has(other) {
-      other == strand or other.reversed() == strand
+  @clues == before.clues
+    and identical(@notes, before.notes)
+    and identical(@maybes, before.maybes)
+    and every other: Strand {
+      if @strands.has(other) != before.strands.has(other) {
+        other == strand or other.reversed() == strand
+      }
     }
+}
+
+// Whether all but this cell's note or maybes is as it was before.
+pub spec fn Sketch.differs_only_in(self, before: Sketch, cell: Cell) -> Bool {
+  @clues == before.clues and identical(@strands, before.strands) and every other: Cell {
+    other == cell
+      or (@notes.get(other) == before.notes.get(other)
+        and @maybes.get(other) == before.maybes.get(other))
   }
 }
 
-// Whether all but this cell's note is as it was before.
-pub spec fn Sketch.differs_only_in(self, before: Sketch, cell: Cell) -> Bool {
-  @clues == before.clues and identical(@strands, before.strands) and every other: Cell {
-    other == cell or @notes.get(other) == before.notes.get(other)
-  }
+pub spec fn Sketch.has_maybe(self, cell: Cell, number: Int) -> Bool {
+  @maybes.get(cell) is some(numbers) and any maybe in numbers { maybe == number }
 }
 
 // Lays a strand in place of whatever is on its edge, unless that's the battery or off the board.
@@ -104,20 +119,59 @@ pub fn Sketch.cycle(edit self, strand: Strand) {
   if @strands.has(strand) { @lay(strand.reversed()) } else { @pull(strand) }
 }
 
-// Pencils in a number, or rubs it out if that's none. A cell that has a clue is left alone.
+// Pencils in a number in place of whatever is in the cell, or rubs that out if the number is none.
+// A cell that has a clue is left alone.
 pub fn Sketch.pencil(edit self, cell: Cell, note: Note?) {
   claim @differs_only_in(old self, cell)
   claim if @clues.numbers.at(cell) is none {
-    @notes.get(cell) == note
+    @notes.get(cell) == note and not @maybes.has(cell)
   } else {
     identical(self, old self)
   }
 
   if @clues.numbers.at(cell) is not none { return }
+  _ = @maybes.swap_remove(cell)
   if note is some(number) { @notes[cell] = number } else { _ = @notes.swap_remove(cell) }
 }
 
-// The clues and the penciled numbers together.
+// Writes these maybes in place of whatever is in the cell, unless that's a clue.
+pub fn Sketch.set_maybes(edit self, cell: Cell, numbers: Set<Note>) {
+  claim @differs_only_in(old self, cell)
+  claim if @clues.numbers.at(cell) is none {
+    not @notes.has(cell)
+      and if numbers.is_empty() { not @maybes.has(cell) } else { @maybes.get(cell) == numbers }
+  } else {
+    identical(self, old self)
+  }
+
+  if @clues.numbers.at(cell) is not none { return }
+  @pencil(cell, none)
+  if not numbers.is_empty() { @maybes[cell] = numbers }
+}
+
+// Adds a number to a cell's maybes, or removes it if it's there.
+pub fn Sketch.toggle_maybe(edit self, cell: Cell, number: Note) {
+  claim @differs_only_in(old self, cell)
+  claim if @clues.numbers.at(cell) is none {
+    not @notes.has(cell) and every other: Note {
+      (@has_maybe(cell, other) != (old self).has_maybe(cell, other)) == (other == number)
+    }
+  } else {
+    identical(self, old self)
+  }
+
+  var numbers = copy @maybes.get(cell) else Set<Note>()
+  if numbers.has(number) { numbers.swap_remove(number) } else { numbers.add(number) }
+  @set_maybes(cell, numbers)
+}
+
+// A cell's maybes, lowest first.
+pub fn Sketch.maybes_in(self, cell: Cell) -> List<Note> {
+  numbers = @maybes.get(cell) else return []
+  numbers.keys().sorted()
+}
+
+// The clues and the penciled numbers together. A maybe isn't a number, even when it's alone.
 pub fn Sketch.numbers(self) -> Numbers {
   claim result.size == @clues.numbers.size
   claim every cell: Cell {
@@ -133,7 +187,9 @@ pub fn Sketch.numbers(self) -> Numbers {
   known
 }
 
-pub fn Sketch.is_untouched(self) -> Bool { @strands.size == 1 and @notes.is_empty() }
+pub fn Sketch.is_untouched(self) -> Bool {
+  @strands.size == 1 and @notes.is_empty() and @maybes.is_empty()
+}
 
 // Only the wire counts, so a wrong pencil mark can't spoil a right answer.
 pub fn Sketch.solves(self, puzzle: Puzzle) -> Bool {

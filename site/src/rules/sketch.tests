@@ -40,3 +40,34 @@ test "the whole answer solves a puzzle, and neither less nor more does" {
   expect not sketch_of(puzzle, walk(0, 0, "ESSENWWN") + walk(2, 0, "S")).solves(puzzle)
   expect not sketch_of(puzzle, walk(0, 0, "ESESWNWN")).solves(puzzle)
 }
+
+test "a maybe is added or removed, and a cell's maybes come lowest first" {
+  var sketch = sketch_of(puzzle_of(eight), [])
+  cell = Cell { x: 1, y: 0 }
+  for number in [1, -3, 0, 2, 0] { sketch.toggle_maybe(cell, number) }
+  expect sketch.maybes_in(cell) == [-3, 1, 2] and not sketch.is_untouched()
+  for number in [2, 1, -3] { sketch.toggle_maybe(cell, number) }
+  expect sketch.is_untouched()
+}
+
+test "a number and maybes replace each other, and a clue or the outside takes no maybe" {
+  var sketch = sketch_of(puzzle_of(eight), [])
+  cell = Cell { x: 1, y: 0 }
+  sketch.pencil(cell, 1)
+  sketch.toggle_maybe(cell, 1)
+  expect sketch.maybes_in(cell) == [1] and sketch.numbers() == Numbers.written(eight)
+  sketch.pencil(cell, 0)
+  expect sketch.maybes_in(cell) == [] and sketch.numbers() == Numbers.written(". 0 / . -1")
+  sketch.toggle_maybe(cell, 2)
+  sketch.pencil(cell, none)
+  sketch.toggle_maybe(Cell { x: 1, y: 1 }, 2)
+  sketch.toggle_maybe(Cell { x: 5, y: 0 }, 2)
+  expect sketch.is_untouched()
+}
+
+test "wrong maybes don't block a win" {
+  puzzle = puzzle_of(eight)
+  var sketch = sketch_of(puzzle, walk(0, 0, "ESSENWWN"))
+  sketch.toggle_maybe(Cell { x: 0, y: 0 }, 3)
+  expect sketch.solves(puzzle)
+}
