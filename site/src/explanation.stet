@@ -10,6 +10,7 @@ import ./words { cell_name, course, signed }
 pub fn nudge(hint: Hint, size: BoardSize) -> Text {
   match hint {
     :wrong_note(cell) => "The number that you penciled in {cell_name(cell)} isn't right."
+    :wrong_maybes(cell) => "The maybes in {cell_name(cell)} leave out its number."
     :wrong_strand(strand) => "The marked strand, {course(strand, size)}, isn't in the answer, at least not in that direction."
     :across(_, cell, _) => "Look at {cell_name(cell)}, and step across your wire."
     :deduced(found) => "Look at {cell_name(found.survey.cell)}, and {what_to_try(found.technique)}."
@@ -28,6 +29,7 @@ table what_to_try(technique: Technique) -> Str {
 pub fn remedy(hint: Hint) -> Text {
   match hint {
     :wrong_note(_) => "Rub it out"
+    :wrong_maybes(_) => "Rub them out"
     :wrong_strand(_) => "Take it up"
     :across(_, _, number) => "Pencil in {signed(number)}"
     :deduced(found) => "Pencil in {signed(found.number)}"

@@ -10,6 +10,8 @@ import ./sketch { Note, Sketch }
 
 pub type Hint =
   | wrong_note(Cell)
+  // This cell's maybes leave out its number.
+  | wrong_maybes(Cell)
   | wrong_strand(Strand)
   // A strand that's already laid has a known number on one side, which gives the other.
   | across(Strand, Cell, Int)
@@ -20,6 +22,7 @@ pub type Hint =
 pub spec fn Hint.is_right(self, sketch: Sketch, answer: Circuit) -> Bool {
   match self {
     :wrong_note(cell) => sketch.notes.get(cell) is some(note) and note != laps(answer.path, cell)
+    :wrong_maybes(cell) => maybes_are_wrong(sketch, cell, answer)
     :wrong_strand(strand) => sketch.strands.has(strand) and not answer.path.has(strand)
     :across(_, cell, number) => is_blank(sketch, cell) and number == laps(answer.path, cell)
     :deduced(found) =>
@@ -28,6 +31,11 @@ pub spec fn Hint.is_right(self, sketch: Sketch, answer: Circuit) -> Bool {
   }
 }
 
+spec fn maybes_are_wrong(sketch: Sketch, cell: Cell, answer: Circuit) -> Bool {
+  sketch.maybes.has(cell) and not sketch.has_maybe(cell, laps(answer.path, cell))
+}
+
+// It may have maybes.
 spec fn is_blank(sketch: Sketch, cell: Cell) -> Bool {
   sketch.clues.numbers.at(cell) is none and not sketch.notes.has(cell)
 }
@@ -58,6 +66,15 @@ pub fn next_hint(puzzle: Puzzle, sketch: Sketch) -> Hint? {
     sketch.is_part_of(puzzle.answer)
   }
 
+  // Wrong maybes come after a wrong number, and before anything else.
+  claim if result is some(hint) and hint is not :wrong_note(_) {
+    every cell, note in sketch.notes { note == laps(puzzle.answer.path, cell) }
+  }
+
+  claim if result is some(hint) and hint is not (:wrong_note(_) | :wrong_maybes(_)) {
+    every cell, _ in sketch.maybes { not maybes_are_wrong(sketch, cell, puzzle.answer) }
+  }
+
   // The strand that it gives leaves a fault only if every missing strand would.
   claim if result is some(:missing_strand(given)) and leaves_a_fault(sketch, given) {
     every other in puzzle.answer.path { sketch.strands.has(other) or leaves_a_fault(sketch, other) }
@@ -67,6 +84,10 @@ pub fn next_hint(puzzle: Puzzle, sketch: Sketch) -> Hint? {
   path = puzzle.answer.path
   for cell, note in sketch.notes {
     if note != laps(path, cell) { return :wrong_note(cell) }
+  }
+
+  for cell, maybes in sketch.maybes {
+    if not maybes.any(maybe => maybe == laps(path, cell)) { return :wrong_maybes(cell) }
   }
 
   for strand in sketch.strands {
@@ -128,7 +149,7 @@ fn step_across_wire(sketch: Sketch, numbers: Numbers) -> Hint? {
 
 pub fn Hint.apply(self, edit sketch: Sketch) {
   match self {
-    :wrong_note(cell) => sketch.pencil(cell, none)
+    :wrong_note(cell) | :wrong_maybes(cell) => sketch.pencil(cell, none)
     :wrong_strand(strand) => sketch.lift(strand)
     :across(_, cell, number) => sketch.pencil(cell, Note.of(number))
     :deduced(found) => sketch.pencil(found.survey.cell, Note.of(found.number))
@@ -147,7 +168,9 @@ pub fn following_a_hint_helps(puzzle: Puzzle, before: Sketch) -> ProofOnly<Bool>
   hint.apply(edit after)
   proof_only(
     match hint {
-      :wrong_note(cell) => after.differs_only_in(before, cell) and not after.notes.has(cell)
+      :wrong_note(cell) | :wrong_maybes(cell) => after.differs_only_in(before, cell)
+        and not after.notes.has(cell)
+        and not after.maybes.has(cell)
       :wrong_strand(strand) => after.differs_only_along(before, strand)
         and not after.strands.has(strand)
         and not after.strands.has(strand.reversed())

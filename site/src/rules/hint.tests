@@ -11,6 +11,19 @@ test "mistakes are pointed out before anything is deduced" {
   expect next_hint(puzzle, sketch) == some(:wrong_note(Cell { x: 1, y: 0 }))
 }
 
+test "wrong maybes are pointed out after a wrong number, and before a wrong strand" {
+  puzzle = puzzle_of(". . / . -1")
+  (first, second) = (Cell { x: 0, y: 0 }, Cell { x: 1, y: 0 })
+  var sketch = sketch_of(puzzle, walk(0, 0, "S"))
+  sketch.set_maybes(first, Set.of([0, 2]))
+  sketch.pencil(second, 1)
+  expect next_hint(puzzle, sketch) == some(:wrong_note(second))
+  sketch.pencil(second, 0)
+  expect next_hint(puzzle, sketch) == some(:wrong_maybes(first))
+  sketch.toggle_maybe(first, 1)
+  expect next_hint(puzzle, sketch) == some(:wrong_strand(walk(0, 0, "S")[0]))
+}
+
 test "the player's own wire gives the number across it" {
   puzzle = puzzle_of(". . / . -1")
   down = walk(1, 1, "S")
@@ -44,6 +57,40 @@ test "hints lead from any sketch to the answer, and lay only wire that the numbe
   }
 
   expect sketch.solves(puzzle)
+}
+
+// Gives about half of the empty cells some maybes, most of which have the true number among them.
+fn scatter_maybes(puzzle: Puzzle, edit sketch: Sketch, edit rng: Rng) {
+  for cell in sketch.numbers().blanks() {
+    if rng.below(2) == 0 { continue }
+    var numbers = Set<Note>()
+    for _ in 0..rng.below(4) { numbers.add(rng.between(-3, 3)) }
+    if rng.below(4) > 0 { numbers.add(laps(puzzle.answer.path, cell)) }
+    sketch.set_maybes(cell, numbers)
+  }
+}
+
+test "maybes change no fault, and no hint but by leaving out their cell's number" {
+  set_time_limit(120s)
+  var rng = random.new(each(1..=6))
+  puzzle = setter.set_puzzle(each(Level.all), rng.between(1, 9999))
+  var plain = scribble(puzzle, edit rng)
+  var marked = copy plain
+  scatter_maybes(puzzle, edit marked, edit rng)
+  while next_hint(puzzle, marked) is some(hint) {
+    expect inspect(marked) == inspect(plain)
+    if hint is :wrong_maybes(cell) {
+      maybes = marked.maybes_in(cell)
+      expect not maybes.is_empty() and maybes.all(maybe => maybe != laps(puzzle.answer.path, cell))
+    } else {
+      expect next_hint(puzzle, plain) == hint
+      hint.apply(edit plain)
+    }
+
+    hint.apply(edit marked)
+  }
+
+  expect marked.solves(puzzle) and marked == plain
 }
 
 // Follows the hints to the end, and returns each strand of theirs that left a fault.

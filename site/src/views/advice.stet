@@ -58,7 +58,7 @@ pub view HintMarks() {
   hint = hints.shown else return
 
   match hint {
-    :wrong_note(cell) | :across(_, cell, _) => <Ring cell={cell}/>
+    :wrong_note(cell) | :wrong_maybes(cell) | :across(_, cell, _) => <Ring cell={cell}/>
     :wrong_strand(strand) => <WrongEdge strand={strand}/>
     :missing_strand(strand) => <Edge strand={strand}/>
     :deduced(found) => {
