@@ -15,12 +15,13 @@ pub type Progress {
 pub Progress is Json
 
 // A note is saved as any Int, so that one that's out of range doesn't make the rest unreadable.
-data Work { strands: List<Strand>, notes: List<(Cell, Int)> }
+data Work { strands: List<Strand>, notes: List<(Cell, Int)>, maybes: Map<Cell, Set<Note>> = Map() }
 
 Work is Json
 
 spec fn Work.is_record_of(self, sketch: Sketch) -> Bool {
   (every strand: Strand { @strands.has(strand) == sketch.strands.has(strand) })
+    and (every cell: Cell { @maybes.get(cell) == sketch.maybes.get(cell) })
     and (every saved in @notes { sketch.notes.get(saved.0) is some(note) and note == saved.1 })
     and every cell, _ in sketch.notes {
       any saved in @notes { saved.0 == cell }
@@ -42,12 +43,25 @@ pub fn read_save(text: Str) -> Progress? {
 
   if save.get("unfinished") is some(:object(works)) {
     for i, name in works.names {
-      work = json.try_decode<Work>(works.values[i].json()) else continue
-      progress.unfinished[name] = work
+      progress.unfinished[name] = read_work(works.values[i]) else continue
     }
   }
 
   progress
+}
+
+// A damaged maybe takes the rest of its cell's with it, since they might leave out the true number.
+fn read_work(take tree: json.Tree) -> Work? {
+  maybes = tree.remove("maybes")
+  var work = try json.try_decode<Work>(tree.json())
+  if maybes is some(:list(cells)) {
+    for saved in cells {
+      (cell, numbers) = json.try_decode<(Cell, Set<Note>)>(saved.json()) else continue
+      work.maybes[cell] = numbers
+    }
+  }
+
+  work
 }
 
 pub fn Progress.has_solved(self, entry: Entry) -> Bool { @solved.has(entry.name()) }
@@ -90,7 +104,7 @@ pub fn Progress.record(edit self, entry: Entry, sketch: Sketch, is_solved: Bool)
     _ = @unfinished.swap_remove(name)
   } else {
     notes = sketch.notes.map((cell, note) => (cell, Int(note)))
-    @unfinished[name] = Work { strands: sketch.strands.keys(), notes }
+    @unfinished[name] = Work { strands: sketch.strands.keys(), notes, maybes: sketch.maybes }
   }
 }
 
@@ -107,6 +121,7 @@ pub fn Progress.sketch_of(self, entry: Entry, puzzle: Puzzle) -> Sketch {
 
   claim if not @unfinished.has(entry.name()) {
     result.notes.is_empty()
+      and result.maybes.is_empty()
       and if @has_solved(entry) {
         result.is_drawing_of(puzzle.answer)
       } else {
@@ -118,6 +133,7 @@ pub fn Progress.sketch_of(self, entry: Entry, puzzle: Puzzle) -> Sketch {
   work = @unfinished.get(entry.name()) else Work { strands, notes: [] }
   var sketch = Sketch.drawn(puzzle.clues, work.strands)
   spec wire = sketch.strands
+  for cell, numbers in work.maybes { sketch.set_maybes(cell, numbers) }
   for at, (cell, number) in work.notes {
     invariant sketch.clues == puzzle.clues and identical(sketch.strands, wire)
     invariant at > 0 or sketch.notes.is_empty()
@@ -135,7 +151,7 @@ pub fn Progress.sketch_of(self, entry: Entry, puzzle: Puzzle) -> Sketch {
 }
 
 // Nothing calls this. It's here for its claim: whatever else has been saved, work comes back as it
-// was, except that a solved puzzle's pencil marks are dropped.
+// was, except that a solved puzzle's pencil marks and maybes are dropped.
 pub fn work_comes_back(
   take progress: Progress,
   entry: Entry,
@@ -150,7 +166,7 @@ pub fn work_comes_back(
   back = progress.sketch_of(entry, puzzle)
   proof_only(
     have_same_wire(back, sketch)
-      and if is_solved { back.notes.is_empty() } else { have_same_notes(back, sketch) }
+      and if is_solved { back.notes.is_empty() and back.maybes.is_empty() } else { have_same_notes(back, sketch) }
   )
 }
 
@@ -159,5 +175,7 @@ spec fn have_same_wire(one: Sketch, other: Sketch) -> Bool {
 }
 
 spec fn have_same_notes(one: Sketch, other: Sketch) -> Bool {
-  every cell: Cell { one.notes.get(cell) == other.notes.get(cell) }
+  every cell: Cell {
+    one.notes.get(cell) == other.notes.get(cell) and one.maybes.get(cell) == other.maybes.get(cell)
+  }
 }

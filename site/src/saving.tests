@@ -1,7 +1,8 @@
 import json
 import ./catalog
 import ./progress { Progress, read_save }
-import ./rules/helpers { Move }
+import ./rules/grid { Cell }
+import ./rules/helpers { Move, walk }
 import ./rules/sketch { Sketch }
 
 type Which = Int where 0 <= it < 4
@@ -57,4 +58,51 @@ test "damage to any one piece of a save costs that piece and no other" {
   expect save.contains(lead + value)
   expect read_save(save.replace(lead + value, lead + junk))
     == json.decode<Progress>(save.replace(lead + value, remains))
+}
+
+const lesson_4 = catalog.Entry { shelf: :lessons, number: 4 }
+
+// Some work on Lesson 4, which has a strand, a 3 in A1 and these maybes.
+fn work_with(maybes: Str) -> Text { work[..work.size - 1] + `,"maybes":` + maybes + "}" }
+
+fn read_sketch(saved: Str) -> Sketch {
+  progress = read_save(`{"unfinished":{"lesson-4":` + saved + "}}") else panic("it's an object")
+  progress.sketch_of(lesson_4, lesson_4.puzzle())
+}
+
+fn sketch_with_no_maybes() -> Sketch {
+  var sketch = Sketch.drawn(lesson_4.puzzle().clues, walk(1, 0, "S"))
+  sketch.pencil(Cell { x: 0, y: 0 }, 3)
+  sketch
+}
+
+test "work that was saved before there were maybes comes back as it was" {
+  expect read_sketch(work) == sketch_with_no_maybes()
+}
+
+test "a damaged maybe costs only its cell's maybes" {
+  damaged = each(
+    `[{"x":2,"y":1},[1,4]]`,
+    `[{"x":2,"y":1},[1,"0"]]`,
+    `[{"x":2,"y":1},[1,null]]`,
+    `[{"x":2,"y":1},[1e30]]`,
+    `[{"x":2,"y":1},[]]`,
+    `[{"x":2,"y":1},1]`,
+    `[{"x":2},[1]]`,
+    // These are on the penciled 3, on a clue and off the board.
+    `[{"x":0,"y":0},[1]]`,
+    `[{"x":1,"y":1},[1]]`,
+    `[{"x":-1,"y":70},[1]]`,
+    "null",
+  )
+
+  var expected = sketch_with_no_maybes()
+  expected.set_maybes(Cell { x: 1, y: 0 }, Set.of([0, 1]))
+  expected.set_maybes(Cell { x: 1, y: 2 }, Set.of([-3]))
+  maybes = `[[{"x":1,"y":0},[1,0]],` + damaged + `,[{"x":1,"y":2},[-3]]]`
+  expect read_sketch(work_with(maybes)) == expected
+}
+
+test "if no maybe can be read, the wire and the numbers still come back" {
+  expect read_sketch(work_with(each("null", "7", "[7]", `{"x":1}`))) == sketch_with_no_maybes()
 }
