@@ -18,7 +18,7 @@ h2, h3 { font-family: var(--font-heading); }
 
 .page {
   /* The board is as large as it can be with its tools still in the window. */
-  --board-width: clamp(22rem, min(100dvh - 11.5rem, 100vw - 30rem), 50rem);
+  --board-width: clamp(22rem, min(100dvh - 13.5rem, 100vw - 30rem), 50rem);
   display: grid;
   grid-template-columns: calc(var(--board-width) + 27rem);
   place-content: start center;

@@ -27,6 +27,9 @@ pub var sketch = @progress.sketch_of(@entry, @puzzle)
 pub var history = undo.History<Sketch>.new()
 pub var selected: Cell? = none
 
+// The Maybe switch.
+pub var writes_maybes = false
+
 // Whether this puzzle is open because a link named none.
 pub var is_from_bad_link = false
 
@@ -47,6 +50,8 @@ pub live fault: Fault? = match inspection.inspect(@sketch) {
   some(:miscounts(_) | :unreached(_)) if @is_dragging => none
   found => found
 }
+
+pub live has_pad = not @puzzle.deductions.is_empty()
 
 pub live can_pencil =
   not @is_solved and @selected is some(cell) and @puzzle.clues.numbers.at(cell) is none
@@ -79,6 +84,7 @@ fn open(wanted: Entry) {
   @sketch = @progress.sketch_of(wanted, @puzzle)
   @history.clear()
   @selected = none
+  @writes_maybes = false
   @is_from_bad_link = false
 }
 
@@ -169,8 +175,19 @@ pub fn move_selection(heading: Heading) {
   if next.is_on(@puzzle.size()) { @selected = next }
 }
 
+pub fn flip_maybe_switch() {
+  if @has_pad { @writes_maybes = not @writes_maybes }
+}
+
+// Enters a number in the picked cell, or rubs the cell out if that's none.
 pub fn pencil(note: Note?) {
-  if @can_pencil and @selected is some(cell) { change(it => it.pencil(cell, note)) }
+  if not @can_pencil { return }
+  cell = @selected else return
+  if @writes_maybes and note is some(number) {
+    change(it => it.toggle_maybe(cell, number))
+  } else {
+    change(it => it.pencil(cell, note))
+  }
 }
 
 pub fn follow_hint(hint: Hint) { change(it => hint.apply(edit it)) }

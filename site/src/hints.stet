@@ -2,6 +2,7 @@
 import ./explanation
 import ./game
 import ./rules/deduction { Failure }
+import ./rules/grid { Cell }
 import ./rules/hint { Hint, next_hint }
 
 pub var shown: Hint? = none
@@ -43,6 +44,12 @@ pub fn advance() {
 }
 
 pub fn suppose(failure: Failure) { @supposed = failure }
+
+// Whether the board is trying a number on in this cell, or has crossed it out as a dead end.
+pub fn writes_in(cell: Cell) -> Bool {
+  (some(:deduced(found)), some(failure)) = (@shown, @supposed) else return false
+  cell == found.survey.cell or (failure.flaw is :dead_end(survey) and cell == survey.cell)
+}
 
 pub fn dismiss() {
   @shown = none

@@ -5,11 +5,12 @@ import ./hints
 import ./rules/grid { Heading, most_laps }
 import ./rules/sketch { Note }
 
-pub type Action = digit(Note) | minus | rub_out | undo | redo | hint | close_hint
+pub type Action = digit(Note) | minus | rub_out | maybe | undo | redo | hint | close_hint
 
 // These are on the help sheet. The digits would crowd it, so a sentence covers them.
 pub const listed: List<Command<Action>> = [
   Command { id: :rub_out, label: "Rub out", keys: "backspace" },
+  Command { id: :maybe, label: "Turn Maybe on or off", keys: "m" },
   Command { id: :undo, label: "Undo", keys: "mod+z" },
   Command { id: :redo, label: "Redo", keys: "mod+shift+z" },
   Command { id: :hint, label: "Hint, and its next stage", keys: "h" },
@@ -47,10 +48,14 @@ pub fn run_shortcut(event: KeyEvent) {
   if shortcuts.keys_of(event) is none { return }
   is_negative = replace(edit @last_key_was_minus, false)
   action = @listener.press(event, commands) else return
+
+  // A key that's held down would flip these back and forth.
+  if event.repeat and (action is :maybe or (action is :digit(_) and game.writes_maybes)) { return }
   match action {
     :digit(digit) => game.pencil(if is_negative { -digit } else { digit })
     :minus => @last_key_was_minus = true
     :rub_out => game.pencil(none)
+    :maybe => game.flip_maybe_switch()
     :undo => game.undo_step()
     :redo => game.redo_step()
     :hint => hints.advance()

@@ -47,10 +47,28 @@ pub fn numbers_shown(tab: BrowserTab) -> Text {
   tab.texts(css("#board .cell")).map(text => if text.is_empty() { "." } else { text }).join(" ")
 }
 
+pub fn pick(tab: BrowserTab, x: Int, y: Int) { click_at(tab, F64(x) + 0.5, F64(y) + 0.5) }
+
 pub fn write_in(tab: BrowserTab, x: Int, y: Int, number: Str) {
-  click_at(tab, F64(x) + 0.5, F64(y) + 0.5)
+  pick(tab, x, y)
   tab.click("Pencil {number}")
 }
+
+// Enters numbers such as "−1 0" with the Maybe switch on, and turns it off again.
+pub fn write_maybes(tab: BrowserTab, x: Int, y: Int, numbers: Str) {
+  tab.click("Maybe")
+  pick(tab, x, y)
+  for number in numbers.words() { tab.click("Pencil {number}") }
+  tab.click("Maybe")
+}
+
+// The maybes that are drawn in a cell such as "B1".
+pub fn maybes_shown(tab: BrowserTab, name: Str) -> Text {
+  tab.texts(css("#board .maybes[data-cell={name}] text")).join(" ")
+}
+
+// What a screen reader is told about the picked cell.
+pub fn read_out(tab: BrowserTab) -> Text { tab.texts(css("#selection"))[0] }
 
 // Drags along a path of strands.
 pub fn trace_path(tab: BrowserTab, path: [Strand]) {

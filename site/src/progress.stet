@@ -166,7 +166,11 @@ pub fn work_comes_back(
   back = progress.sketch_of(entry, puzzle)
   proof_only(
     have_same_wire(back, sketch)
-      and if is_solved { back.notes.is_empty() and back.maybes.is_empty() } else { have_same_notes(back, sketch) }
+      and if is_solved {
+        back.notes.is_empty() and back.maybes.is_empty()
+      } else {
+        have_same_notes(back, sketch)
+      }
   )
 }
 

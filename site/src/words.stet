@@ -68,6 +68,12 @@ pub fn describe_cell(sketch: Sketch, cell: Cell, is_solved: Bool) -> Text {
 // A solved board shows the wire's laps in every cell, whatever was penciled there.
 fn describe_number(sketch: Sketch, cell: Cell, is_solved: Bool) -> Text {
   if is_solved { return signed(laps(sketch.strands.keys(), cell)) }
+  match sketch.maybes_in(cell).map(maybe => signed(maybe)) {
+    [] => {}
+    [only] => return "maybe {only}"
+    all => return "maybe {all[..all.size - 1].join(", ")} or {all[all.size - 1]}"
+  }
+
   number = sketch.numbers().at(cell) else return "blank"
   "{if sketch.notes.has(cell) { "penciled" } else { "clue" }} {signed(number)}"
 }

@@ -35,7 +35,11 @@ pub fn sketch_of(puzzle: Puzzle, strands: [Strand]) -> Sketch {
 
 // With so few places, generated moves often meet.
 pub type Place = Int where 0 <= it <= 2
-pub type Move = cycle(Place, Place, Heading) | pencil(Place, Place, Note?) | maybe(Place, Place, Note)
+
+pub type Move =
+  | cycle(Place, Place, Heading)
+  | pencil(Place, Place, Note?)
+  | maybe(Place, Place, Note)
 
 pub fn Move.make(self, edit sketch: Sketch) {
   match self {

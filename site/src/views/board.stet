@@ -1,11 +1,12 @@
 // The board that's played on.
 import ../game
+import ../hints
 import ../pointing { Spot, Target }
 import ../rules/current
 import ../words
 import ./advice { HintMarks }
 import ./faults { FaultMarks }
-import ./parts { Arrows, Battery, Cells, Coordinates, Pegs, Wire }
+import ./parts { Arrows, Battery, Cells, Coordinates, Maybes, Pegs, Wire }
 import ./running { Running }
 import ./shapes { margin, pitch }
 
@@ -73,6 +74,11 @@ view Unfinished(hovered: Target?) {
   <Wire sketch={game.sketch}/>
   <Arrows sketch={game.sketch}/>
   <HintMarks/>
+  for cell in game.sketch.maybes.keys() key cell {
+    if not hints.writes_in(cell) {
+      <Maybes cell={cell} numbers={game.sketch.maybes_in(cell)}/>
+    }
+  }
   <Battery strand={game.puzzle.clues.battery}/>
   <Tip/>
   if game.fault is some(fault) and fault is :collisions(_) {

@@ -71,6 +71,10 @@ view Controls(on.close) {
         " and then a number, to pencil it in. Only the wire has to be right."
       </li>
       <li>
+        <b>"Turn Maybe on"</b>
+        " to note the numbers that a cell might be. Enter one again to remove it."
+      </li>
+      <li>
         "On the board, " <b>"arrow keys"</b> " pick a cell, and " <b>"Shift with an arrow"</b>
         " works the edge on that side. Type a digit to pencil it in, after a minus if it's negative."
       </li>

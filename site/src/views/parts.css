@@ -27,6 +27,18 @@ text {
 .cell.penciled rect { fill-opacity: 0.55; }
 .cell.penciled text { font: italic 400 38px var(--font-sans); }
 
+.maybes text {
+  fill: #e6ecea;
+  stroke: var(--board);
+  stroke-width: 4;
+  stroke-linejoin: round;
+  paint-order: stroke;
+  font-weight: 600;
+}
+
+.maybes .warm { fill: #ffe2a8; }
+.maybes .cool { fill: #b5e6ff; }
+
 .peg {
   fill: #c9b27a;
   stroke: #0008;

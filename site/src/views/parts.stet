@@ -2,7 +2,7 @@
 import ../rules/current
 import ../rules/grid { BoardSize, Cell, Strand }
 import ../rules/numbers { Numbers }
-import ../rules/sketch { Sketch }
+import ../rules/sketch { Note, Sketch }
 import ../words
 import ./shapes { pitch }
 
@@ -21,6 +21,39 @@ pub view Cells(numbers: Numbers, clues: Numbers, has_labels: Bool = true) {
       if has_labels and number is some(laps) { <text>{words.signed(laps)}</text> }
     </g>
   }
+}
+
+// Where a cell's maybes go, from its middle. They keep clear of wire on every side. No more than
+// the first three can have a minus, so the others need less room.
+const roomy_places = [(-17, -16), (17, -16), (-17, 16), (17, 16)]
+const crowded_places = [(-15, -22), (15, -22), (-20, 0), (5, 0), (24, 0), (-13, 22), (13, 22)]
+
+pub view Maybes(cell: Cell, numbers: [Note]) {
+  is_crowded = numbers.size > roomy_places.size
+  height = if is_crowded { 22 } else { 28 }
+
+  <g
+    class="maybes"
+    data-cell={words.cell_name(cell)}
+    font-size={height}
+    transform={shapes.middle_of(cell)}
+  >
+    for i, number in numbers key number {
+      (x, y) = if is_crowded { crowded_places[i] } else { roomy_places[i] }
+
+      // A minus is much wider in some fonts than in others, so a negative number's width is set.
+      <text
+        class.warm={number > 0}
+        class.cool={number < 0}
+        x={x}
+        y={y}
+        textLength={if number < 0 { height } else { none }}
+        lengthAdjust="spacingAndGlyphs"
+      >
+        {words.signed(number)}
+      </text>
+    }
+  </g>
 }
 
 // The pegs that no wire leaves. The others are hidden by the wire, which bends inside them.

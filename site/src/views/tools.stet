@@ -2,25 +2,39 @@
 import icons { Icon }
 import ../game
 import ../rules/grid { most_laps }
+import ../rules/sketch { Note }
 import ../words
 
 pub view Tools() {
   <div class="tools">
-    if not game.puzzle.deductions.is_empty() { <Pad/> }
+    if game.has_pad {
+      <Pad/>
+      <MaybeSwitch/>
+    }
     <History/>
   </div>
 }
 
 view Pad() {
-  live note = if game.selected is some(cell) { game.sketch.notes.get(cell) } else { none }
+  // The numbers that are in the picked cell, of the kind that the pad writes.
+  live written: List<Note> = match game.selected {
+    some(cell) if game.writes_maybes => game.sketch.maybes_in(cell)
+    some(cell) if game.sketch.notes.get(cell) is some(note) => [note]
+    else => []
+  }
 
-  <div class="pad" role="group" aria-label="Pencil">
+  <div
+    class="pad"
+    class.writes-maybes={game.writes_maybes}
+    role="group"
+    aria-label={if game.writes_maybes { "Maybes" } else { "Pencil" }}
+  >
     for number in -most_laps..=most_laps {
       <button
         class.warm={number > 0}
         class.cool={number < 0}
         aria-label="Pencil {words.signed(number)}"
-        aria-pressed={@note == number}
+        aria-pressed={@written.has(number)}
         disabled={not game.can_pencil}
         on.click={game.pencil(number)}
       >
@@ -36,6 +50,23 @@ view Pad() {
       <Icon name={icons.eraser}/>
     </button>
   </div>
+}
+
+view MaybeSwitch() {
+  <label class="maybe-switch" class.is-on={game.writes_maybes}>
+    <input
+      type="checkbox"
+      role="switch"
+      checked={game.writes_maybes}
+      on.change={game.flip_maybe_switch()}
+    />
+    "Maybe"
+  </label>
+
+  // The key M flips the switch without giving it the focus.
+  <p class="sr-only" id="pad-mode" aria-live="polite">
+    "Maybe is {if game.writes_maybes { "on" } else { "off" }}."
+  </p>
 }
 
 view History() {
