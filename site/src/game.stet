@@ -6,6 +6,7 @@ import extra/undo
 import ./catalog { Entry }
 import ./pointing { Spot }
 import ./progress { Progress, read_save }
+import ./rules/attempt { Attempt }
 import ./rules/current
 import ./rules/grid { Cell, Heading, Peg, Strand }
 import ./rules/hint { Hint }
@@ -23,7 +24,7 @@ pub live progress = @saved.value
 
 pub var entry = in_address() else @progress.latest()
 pub var puzzle = @entry.puzzle()
-pub var sketch = @progress.sketch_of(@entry, @puzzle)
+pub var sketch = @progress.attempt_of(@entry, @puzzle).sketch
 pub var history = undo.History<Sketch>.new()
 pub var selected: Cell? = none
 
@@ -81,7 +82,7 @@ fn open(wanted: Entry) {
   let_go()
   @entry = wanted
   @puzzle = wanted.puzzle()
-  @sketch = @progress.sketch_of(wanted, @puzzle)
+  @sketch = @progress.attempt_of(wanted, @puzzle).sketch
   @history.clear()
   @selected = none
   @writes_maybes = false
@@ -89,14 +90,14 @@ fn open(wanted: Entry) {
 }
 
 fn save() {
-  (played, work, is_done) = (@entry, @sketch, @sketch.solves(@puzzle))
+  (played, work, is_done) = (@entry, Attempt(@sketch), @sketch.solves(@puzzle))
   @saved.change(it => it.record(played, work, is_done))
 }
 
 // Another tab has saved. If that was this puzzle, Undo here would erase its work, so the history
 // goes.
 fn take_saved_sketch() {
-  theirs = @saved.value.sketch_of(@entry, @puzzle)
+  theirs = @saved.value.attempt_of(@entry, @puzzle).sketch
   ours = @grip?.before else @sketch
   if theirs == ours or (theirs.solves(@puzzle) and ours.solves(@puzzle)) { return }
   @grip = none

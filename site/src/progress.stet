@@ -1,7 +1,9 @@
 // What's kept between visits. Puzzles aren't saved, since each can be set again from its name.
 import json { Json }
 import ./catalog { Entry, Shelf }
+import ./rules/attempt { Attempt }
 import ./rules/grid { Cell, Strand }
+import ./rules/position { Position }
 import ./rules/puzzle { Puzzle }
 import ./rules/sketch { Note, Sketch }
 
@@ -10,6 +12,8 @@ pub type Progress {
   last_played: Text = "",
   solved: Set<Text> = Set(),
   unfinished: Map<Text, Work> = Map(),
+  // The board that each open trial began with.
+  trials: Map<Text, Work> = Map(),
 }
 
 pub Progress is Json
@@ -28,10 +32,38 @@ spec fn Work.is_record_of(self, sketch: Sketch) -> Bool {
     }
 }
 
+fn Work.of(sketch: Sketch) -> Work {
+  claim result.is_record_of(sketch)
+
+  notes = sketch.notes.map((cell, note) => (cell, Int(note)))
+  Work { strands: sketch.strands.keys(), notes, maybes: sketch.maybes }
+}
+
+// Saved work is laid again by the sketch's own moves, so it can't break the sketch's rules.
+fn Work.sketch(self, clues: Position) -> Sketch {
+  var sketch = Sketch.drawn(clues, @strands)
+  spec wire = sketch.strands
+  for cell, numbers in @maybes { sketch.set_maybes(cell, numbers) }
+  for at, (cell, number) in @notes {
+    invariant sketch.clues == clues and identical(sketch.strands, wire)
+    invariant at > 0 or sketch.notes.is_empty()
+    invariant every original: Sketch {
+      if original.clues == clues and @is_record_of(original) {
+        (every noted, note in sketch.notes { original.notes.get(noted) == note })
+          and every i in 0..at { sketch.notes.has(@notes[i].0) }
+      }
+    }
+
+    sketch.pencil(cell, Note.of(number))
+  }
+
+  sketch
+}
+
 pub fn Progress.new() -> Progress { Progress {} }
 
-// If the last puzzle's name, a solved mark or a puzzle's work can't be read, that's all that is
-// lost.
+// If the last puzzle's name, a solved mark, a puzzle's work or a trial's beginning can't be read,
+// that's all that is lost.
 pub fn read_save(text: Str) -> Progress? {
   if json.try_decode<Progress>(text) is some(whole) { return whole }
   save = try json.try_decode<json.Tree>(text)
@@ -41,13 +73,18 @@ pub fn read_save(text: Str) -> Progress? {
     if mark.as_text() is some(name) { progress.solved.add(name) }
   }
 
-  if save.get("unfinished") is some(:object(works)) {
-    for i, name in works.names {
-      progress.unfinished[name] = read_work(works.values[i]) else continue
-    }
+  progress.unfinished = read_works(save, "unfinished")
+  progress.trials = read_works(save, "trials")
+  progress
+}
+
+fn read_works(save: json.Tree, field: Str) -> Map<Text, Work> {
+  var found = Map<Text, Work>()
+  if save.get(field) is some(:object(works)) {
+    for i, name in works.names { found[name] = read_work(copy works.values[i]) else continue }
   }
 
-  progress
+  found
 }
 
 // A damaged maybe takes the rest of its cell's with it, since they might leave out the true number.
@@ -77,21 +114,28 @@ pub fn Progress.first_unsolved(self, shelf: Shelf) -> Entry {
   Entry { shelf, number: 1 }
 }
 
-pub fn Progress.record(edit self, entry: Entry, sketch: Sketch, is_solved: Bool) {
+pub fn Progress.record(edit self, entry: Entry, attempt: Attempt, is_solved: Bool) {
   claim @has_solved(entry) == (is_solved or (old self).has_solved(entry))
   claim if @unfinished.get(entry.name()) is some(work) {
-    not is_solved and work.is_record_of(sketch)
+    not is_solved and work.is_record_of(attempt.sketch)
   } else {
     is_solved
   }
 
+  claim if @trials.get(entry.name()) is some(work) {
+    not is_solved and attempt.beginning is some(beginning) and work.is_record_of(beginning)
+  } else {
+    is_solved or attempt.beginning is none
+  }
+
   claim @latest() == entry by { catalog.name_leads_back(entry) }
 
-  // Every other puzzle keeps its mark and its work.
+  // Every other puzzle keeps its mark, its work and its trial.
   claim every other: Entry {
     if other != entry {
       @has_solved(other) == (old self).has_solved(other)
         and @unfinished.get(other.name()) == (old @unfinished).get(other.name())
+        and @trials.get(other.name()) == (old @trials).get(other.name())
     }
   } by {
     catalog.names_differ(entry, other)
@@ -103,13 +147,17 @@ pub fn Progress.record(edit self, entry: Entry, sketch: Sketch, is_solved: Bool)
     @solved.add(name)
     _ = @unfinished.swap_remove(name)
   } else {
-    notes = sketch.notes.map((cell, note) => (cell, Int(note)))
-    @unfinished[name] = Work { strands: sketch.strands.keys(), notes, maybes: sketch.maybes }
+    @unfinished[name] = Work.of(attempt.sketch)
+  }
+
+  if not is_solved and attempt.beginning is some(beginning) {
+    @trials[name] = Work.of(beginning)
+  } else {
+    _ = @trials.swap_remove(name)
   }
 }
 
-// Saved work is laid again by the sketch's own moves, so it can't break the sketch's rules.
-pub fn Progress.sketch_of(self, entry: Entry, puzzle: Puzzle) -> Sketch {
+fn Progress.sketch_of(self, entry: Entry, puzzle: Puzzle) -> Sketch {
   claim result.clues == puzzle.clues
   claim if @unfinished.get(entry.name()) is some(work) {
     every original: Sketch {
@@ -131,23 +179,19 @@ pub fn Progress.sketch_of(self, entry: Entry, puzzle: Puzzle) -> Sketch {
 
   strands: List<Strand> = if @has_solved(entry) { puzzle.answer.path } else { [] }
   work = @unfinished.get(entry.name()) else Work { strands, notes: [] }
-  var sketch = Sketch.drawn(puzzle.clues, work.strands)
-  spec wire = sketch.strands
-  for cell, numbers in work.maybes { sketch.set_maybes(cell, numbers) }
-  for at, (cell, number) in work.notes {
-    invariant sketch.clues == puzzle.clues and identical(sketch.strands, wire)
-    invariant at > 0 or sketch.notes.is_empty()
-    invariant every original: Sketch {
-      if original.clues == puzzle.clues and work.is_record_of(original) {
-        (every noted, note in sketch.notes { original.notes.get(noted) == note })
-          and every i in 0..at { sketch.notes.has(work.notes[i].0) }
-      }
-    }
+  work.sketch(puzzle.clues)
+}
 
-    sketch.pencil(cell, Note.of(number))
-  }
+pub fn Progress.attempt_of(self, entry: Entry, puzzle: Puzzle) -> Attempt {
+  claim result.sketch.clues == puzzle.clues
 
-  sketch
+  sketch = @sketch_of(entry, puzzle)
+  if not @unfinished.has(entry.name()) { return Attempt(sketch) }
+  beginning = @trials.get(entry.name()) else return Attempt(sketch)
+  var attempt = Attempt(beginning.sketch(puzzle.clues))
+  attempt.open_trial(puzzle)
+  attempt.redraw(sketch, puzzle)
+  attempt
 }
 
 // Nothing calls this. It's here for its claim: whatever else has been saved, work comes back as it
@@ -156,14 +200,15 @@ pub fn work_comes_back(
   take progress: Progress,
   entry: Entry,
   puzzle: Puzzle,
-  sketch: Sketch,
+  attempt: Attempt,
 ) -> ProofOnly<Bool> {
-  require sketch.clues == puzzle.clues
+  require attempt.sketch.clues == puzzle.clues
   claim result
 
+  sketch = attempt.sketch
   is_solved = sketch.solves(puzzle)
-  progress.record(entry, sketch, is_solved)
-  back = progress.sketch_of(entry, puzzle)
+  progress.record(entry, attempt, is_solved)
+  back = progress.attempt_of(entry, puzzle).sketch
   proof_only(
     have_same_wire(back, sketch)
       and if is_solved {

@@ -3,6 +3,7 @@ import random { Rng }
 import test_tabs { BrowserTab, css, open_tab }
 import ./catalog
 import ./progress { Progress }
+import ./rules/attempt { Attempt }
 import ./rules/puzzle { Puzzle }
 
 with test_tabs
@@ -136,7 +137,7 @@ test "a message names just what's marked, up to three places, and counts the res
   for i in 0..40 {
     // The page takes up each sketch as it would another tab's.
     var saved = Progress()
-    saved.record(entry, Scribble.all[i % Scribble.all.size].on(puzzle, edit rng), false)
+    saved.record(entry, Attempt(Scribble.all[i % Scribble.all.size].on(puzzle, edit rng)), false)
     tab.store(:local, "copper-wire", json.encode(saved))
     if expect_fault_names_its_marks(tab) is some(kind) { seen.add(kind) }
     if expect_hint_names_its_strand(tab) is some(remedy) { seen.add(remedy) }

@@ -3,6 +3,7 @@ import test_tabs { css, open_blank_tab, open_tab, wait }
 import ../catalog { Entry }
 import ../player { click_at, draw, point, trace_path, write_in }
 import ../progress { Progress }
+import ../rules/attempt { Attempt }
 import ../rules/setter { Level }
 import ../rules/sketch { Sketch }
 
@@ -90,7 +91,7 @@ test "numbers are said to be missing just while a board is unsolved, and that ne
   puzzle = entry.puzzle()
   (path, last) = (puzzle.answer.path, puzzle.answer.path.size - 1)
   var saved = Progress()
-  saved.record(entry, Sketch.drawn(puzzle.clues, path[..last]), false)
+  saved.record(entry, Attempt(Sketch.drawn(puzzle.clues, path[..last])), false)
 
   // A bad link brings its notice too, which is above the board on a narrow screen.
   tab = open_blank_tab()
