@@ -7,6 +7,7 @@
   --font-size: 16px;
   --board: #13211f;
   --copper: #eda268;
+  --trial: #d3bcff;
 
   /* A scrollbar that came and went with the messages would move the board during a drag. */
   scrollbar-gutter: stable;

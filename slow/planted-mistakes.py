@@ -16,7 +16,7 @@ MISTAKES = [
      "hints.tests", "a dead end"),
     ("views/advice.stet", "<Edge strand={strand}/>", "<WrongEdge strand={strand}/>",
      "hints.tests", "the next edge"),
-    ("game.stet", "if @history.redo(edit @sketch) { save() }", "_ = @history.redo(edit @sketch)",
+    ("game.stet", "if @history.redo(edit @attempt) { save() }", "_ = @history.redo(edit @attempt)",
      "progress.tests", "a later visit"),
     ("views/faults.stet", "signed(miscount.laps)", "signed(miscount.laps.abs())",
      "views/status.tests", "tagged as negative"),

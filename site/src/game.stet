@@ -17,15 +17,16 @@ live saved = storage.slot(
   "copper-wire",
   Progress(),
   from_text: read_save,
-  on.outside_change: take_saved_sketch(),
+  on.outside_change: take_saved_attempt(),
 )
 
 pub live progress = @saved.value
 
 pub var entry = in_address() else @progress.latest()
 pub var puzzle = @entry.puzzle()
-pub var sketch = @progress.attempt_of(@entry, @puzzle).sketch
-pub var history = undo.History<Sketch>.new()
+pub var attempt = @progress.attempt_of(@entry, @puzzle)
+pub live sketch = @attempt.sketch
+pub var history = undo.History<Attempt>.new()
 pub var selected: Cell? = none
 
 // The Maybe switch.
@@ -35,10 +36,10 @@ pub var writes_maybes = false
 pub var is_from_bad_link = false
 
 // What's proved of hints and saves takes this for granted.
-tested claim @sketch.clues == @puzzle.clues
+tested claim @attempt.sketch.clues == @puzzle.clues
 
 // A pointer that's down on the board. It has a peg once it has moved far enough to be a drag.
-pub data Grip { pointer: Int, start: Spot, at: Spot, peg: Peg? = none, before: Sketch }
+pub data Grip { pointer: Int, start: Spot, at: Spot, peg: Peg? = none, before: Attempt }
 pub var grip: Grip? = none
 
 pub live is_solved = @sketch.solves(@puzzle)
@@ -82,7 +83,7 @@ fn open(wanted: Entry) {
   let_go()
   @entry = wanted
   @puzzle = wanted.puzzle()
-  @sketch = @progress.attempt_of(wanted, @puzzle).sketch
+  @attempt = @progress.attempt_of(wanted, @puzzle)
   @history.clear()
   @selected = none
   @writes_maybes = false
@@ -90,25 +91,25 @@ fn open(wanted: Entry) {
 }
 
 fn save() {
-  (played, work, is_done) = (@entry, Attempt(@sketch), @sketch.solves(@puzzle))
+  (played, work, is_done) = (@entry, @attempt, @sketch.solves(@puzzle))
   @saved.change(it => it.record(played, work, is_done))
 }
 
 // Another tab has saved. If that was this puzzle, Undo here would erase its work, so the history
 // goes.
-fn take_saved_sketch() {
-  theirs = @saved.value.attempt_of(@entry, @puzzle).sketch
-  ours = @grip?.before else @sketch
-  if theirs == ours or (theirs.solves(@puzzle) and ours.solves(@puzzle)) { return }
+fn take_saved_attempt() {
+  theirs = @saved.value.attempt_of(@entry, @puzzle)
+  ours = @grip?.before else @attempt
+  if theirs == ours or (theirs.sketch.solves(@puzzle) and ours.sketch.solves(@puzzle)) { return }
   @grip = none
-  @sketch = theirs
+  @attempt = theirs
   @history.clear()
 }
 
 pub fn press(pointer: Int, at: Spot) {
   if @is_solved or (@grip is some(grip) and grip.pointer != pointer) { return }
   let_go()
-  @grip = Grip { pointer, start: at, at, before: @sketch }
+  @grip = Grip { pointer, start: at, at, before: @attempt }
 }
 
 pub fn drag(pointer: Int, at: Spot) {
@@ -116,7 +117,7 @@ pub fn drag(pointer: Int, at: Spot) {
   if held.pointer != pointer or (held.peg is none and not at.is_a_drag_from(held.start)) { return }
   var peg = held.peg else held.start.nearest_peg(@puzzle.size())
   while at.step_from(peg, @puzzle.size()) is some(strand) {
-    @sketch.pull(strand)
+    @attempt.change(@puzzle, it => it.pull(strand))
     peg = strand.to()
 
     // The drag ends here, so that a hand that overshoots can't spoil the finished circuit.
@@ -150,18 +151,20 @@ fn let_go() {
   finish_step(held.before)
 }
 
-fn finish_step(before: Sketch) {
-  if @sketch == before { return }
+fn finish_step(before: Attempt) {
+  if @attempt == before { return }
   @history.record(before)
   save()
 }
 
-fn change(make_change: fn(edit Sketch)) {
+fn take_step(make_change: fn(edit Attempt)) {
   let_go()
-  var changed = @sketch
+  var changed = @attempt
   make_change(edit changed)
-  finish_step(replace(edit @sketch, changed))
+  finish_step(replace(edit @attempt, changed))
 }
+
+fn change(make_change: fn(edit Sketch)) { take_step(it => it.change(@puzzle, make_change)) }
 
 fn cycle(strand: Strand) {
   if not @is_solved { change(it => it.cycle(current.likelier_way(it, strand))) }
@@ -193,14 +196,26 @@ pub fn pencil(note: Note?) {
 
 pub fn follow_hint(hint: Hint) { change(it => hint.apply(edit it)) }
 
-pub fn start_over() { change(it => it = Sketch(it.clues)) }
+pub fn open_trial() {
+  if not @attempt.is_in_trial() { take_step(it => it.open_trial(@puzzle)) }
+}
+
+pub fn keep_trial() {
+  if @attempt.is_in_trial() { take_step(it => it.keep_trial()) }
+}
+
+pub fn drop_trial() {
+  if @attempt.is_in_trial() { take_step(it => it.drop_trial()) }
+}
+
+pub fn start_over() { take_step(it => it = Attempt(Sketch(it.sketch.clues))) }
 
 pub fn undo_step() {
   let_go()
-  if @history.undo(edit @sketch) { save() }
+  if @history.undo(edit @attempt) { save() }
 }
 
 pub fn redo_step() {
   let_go()
-  if @history.redo(edit @sketch) { save() }
+  if @history.redo(edit @attempt) { save() }
 }

@@ -5,12 +5,15 @@ import ./hints
 import ./rules/grid { Heading, most_laps }
 import ./rules/sketch { Note }
 
-pub type Action = digit(Note) | minus | rub_out | maybe | undo | redo | hint | close_hint
+pub type Action = digit(Note) | minus | rub_out | maybe | try_it | keep | drop | undo | redo | hint | close_hint
 
 // These are on the help sheet. The digits would crowd it, so a sentence covers them.
 pub const listed: List<Command<Action>> = [
   Command { id: :rub_out, label: "Rub out", keys: "backspace" },
   Command { id: :maybe, label: "Turn Maybe on or off", keys: "m" },
+  Command { id: :try_it, label: "Try: open a trial", keys: "t" },
+  Command { id: :keep, label: "Keep the trial", keys: "k" },
+  Command { id: :drop, label: "Drop the trial", keys: "d" },
   Command { id: :undo, label: "Undo", keys: "mod+z" },
   Command { id: :redo, label: "Redo", keys: "mod+shift+z" },
   Command { id: :hint, label: "Hint, and its next stage", keys: "h" },
@@ -56,6 +59,9 @@ pub fn run_shortcut(event: KeyEvent) {
     :minus => @last_key_was_minus = true
     :rub_out => game.pencil(none)
     :maybe => game.flip_maybe_switch()
+    :try_it => game.open_trial()
+    :keep => game.keep_trial()
+    :drop => game.drop_trial()
     :undo => game.undo_step()
     :redo => game.redo_step()
     :hint => hints.advance()

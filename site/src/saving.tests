@@ -19,11 +19,7 @@ test "saves of several puzzles come back from JSON as they were left" (steps: Li
     puzzle = puzzles[which]
     edit attempt = attempts[which]
     match step {
-      :move(move) => {
-        var sketch = copy attempt.sketch
-        move.make(edit sketch)
-        attempt.redraw(sketch, puzzle)
-      }
+      :move(move) => attempt.change(puzzle, it => move.make(edit it))
       :solve => {}
       :open_trial => attempt.open_trial(puzzle)
       :keep => attempt.keep_trial()

@@ -58,6 +58,12 @@ pub fn Attempt.redraw(edit self, take sketch: Sketch, puzzle: Puzzle) {
   if @sketch.solves(puzzle) { @keep_trial() }
 }
 
+pub fn Attempt.change(edit self, puzzle: Puzzle, make_change: fn(edit Sketch)) {
+  var changed = @sketch
+  make_change(edit changed)
+  @redraw(changed, puzzle)
+}
+
 pub fn Attempt.has_strand_on_trial(self, strand: Strand) -> Bool {
   beginning = @beginning else return false
   @sketch.strands.has(strand) and not beginning.strands.has(strand)

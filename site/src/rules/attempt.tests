@@ -3,11 +3,7 @@ import ./helpers { Move, puzzle_of, sketch_of, walk }
 const eight = ". . / . -1"
 
 fn make(edit attempt: Attempt, moves: [Move], puzzle: Puzzle) {
-  for move in moves {
-    var sketch = copy attempt.sketch
-    move.make(edit sketch)
-    attempt.redraw(sketch, puzzle)
-  }
+  for move in moves { attempt.change(puzzle, it => move.make(edit it)) }
 }
 
 test "Drop gives back the first board and Keep the last, even if Try is pressed again between" (

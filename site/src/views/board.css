@@ -1,8 +1,29 @@
 .frame {
+  position: relative;
   background: radial-gradient(circle at 40% 25%, #1b2d2b, var(--board) 75%);
   border-radius: 20px;
   box-shadow: 0 0 0 1px #000, 0 0 0 5px #3a2a1c, 0 0 0 6px #5b432b, 0 24px 50px #000a;
   transition: box-shadow 1s;
+}
+
+.frame.is-in-trial { outline: 2px dashed var(--trial); outline-offset: 2px; }
+
+/* It lies on the frame and takes no room, so nothing moves when it comes or goes. */
+.trial-notice p {
+  position: absolute;
+  bottom: -0.6rem;
+  left: 50%;
+  translate: -50%;
+  margin: 0;
+  padding: 0 0.7rem;
+  border-radius: 1rem;
+  background: var(--trial);
+  color: #1d1430;
+  font-size: 0.85rem;
+  font-weight: 600;
+  line-height: 1.25rem;
+  white-space: nowrap;
+  pointer-events: none;
 }
 
 /* The drawing has to fill the element exactly, since the pointer's position is scaled by its width. */

@@ -23,7 +23,7 @@ fn spot_of(event: PointerEvent) -> Spot {
 pub view Board() {
   var hovered: Target? = none
 
-  <div class="frame">
+  <div class="frame" class.is-in-trial={game.attempt.is_in_trial()}>
     <svg
       id="board"
       class.is-solved={game.is_solved}
@@ -49,6 +49,9 @@ pub view Board() {
         <Unfinished hovered={@hovered}/>
       }
     </svg>
+    <div class="trial-notice" aria-live="polite">
+      if game.attempt.is_in_trial() { <p>"A trial is open."</p> }
+    </div>
     <p class="sr-only" id="selection" aria-live="polite">
       if game.selected is some(cell) { {words.describe_cell(game.sketch, cell, game.is_solved)} }
     </p>

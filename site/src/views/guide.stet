@@ -75,6 +75,10 @@ view Controls(on.close) {
         " to note the numbers that a cell might be. Enter one again to remove it."
       </li>
       <li>
+        <b>"Try"</b> " opens a trial, to follow a guess. " <b>"Keep"</b>
+        " leaves the board as it stands, and " <b>"Drop"</b> " puts it back as it was."
+      </li>
+      <li>
         "On the board, " <b>"arrow keys"</b> " pick a cell, and " <b>"Shift with an arrow"</b>
         " works the edge on that side. Type a digit to pencil it in, after a minus if it's negative."
       </li>

@@ -2,15 +2,18 @@
   display: flex;
   flex-wrap: wrap;
   align-items: center;
-  justify-content: space-between;
-  gap: 0.5rem 0.3rem;
+  gap: 0.5rem;
 }
 
 .pad { display: grid; grid-template-columns: repeat(8, 1fr); gap: 0.3rem; width: 100%; }
-.history { display: flex; margin-left: auto; }
+.history { display: flex; flex: 1 1 6.75rem; justify-content: end; }
+
+/* It takes the same room with one button or two, so nothing moves when a trial opens or ends. */
+.trial { display: flex; flex: 1 1 6.75rem; gap: 0.3rem; max-width: 10rem; }
+.trial button { flex: 1; width: 0; min-width: 0; padding: 0; }
 
 button { height: 2.75rem; }
-.history button { width: 2.75rem; }
+.history button { flex: 1; width: 0; min-width: 0; max-width: 2.75rem; }
 
 .pad button {
   min-width: 0;

@@ -11,6 +11,7 @@ pub view Tools() {
       <Pad/>
       <MaybeSwitch/>
     }
+    <Trial/>
     <History/>
   </div>
 }
@@ -34,7 +35,7 @@ view Pad() {
         class.warm={number > 0}
         class.cool={number < 0}
         aria-label="Pencil {words.signed(number)}"
-        aria-pressed={@written.has(number)}
+        aria-pressed={@written.any(note => note == number)}
         disabled={not game.can_pencil}
         on.click={game.pencil(number)}
       >
@@ -69,6 +70,31 @@ view MaybeSwitch() {
   </p>
 }
 
+// Try and Keep are one button, so that the focus has somewhere to stay.
+view Trial() {
+  live is_open = game.attempt.is_in_trial()
+
+  <div class="trial" role="group" aria-label="Trial">
+    <button
+      id="trial"
+      disabled={game.is_solved}
+      on.click={if @is_open { game.keep_trial() } else { game.open_trial() }}
+    >
+      if @is_open { "Keep" } else { "Try" }
+    </button>
+    if @is_open {
+      <button
+        on.click={
+          game.drop_trial()
+          Window.focus("trial")
+        }
+      >
+        "Drop"
+      </button>
+    }
+  </div>
+}
+
 view History() {
   <div class="history">
     <button
@@ -93,7 +119,7 @@ view History() {
       class="ghost icon"
       aria-label="Start over"
       data-tip="Start over"
-      disabled={game.sketch.is_untouched()}
+      disabled={game.attempt.is_untouched()}
       on.click={game.start_over()}
     >
       <Icon name={icons.trash_2}/>
