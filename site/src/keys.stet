@@ -5,7 +5,18 @@ import ./hints
 import ./rules/grid { Heading, most_laps }
 import ./rules/sketch { Note }
 
-pub type Action = digit(Note) | minus | rub_out | maybe | try_it | keep | drop | undo | redo | hint | close_hint
+pub type Action =
+  | digit(Note)
+  | minus
+  | rub_out
+  | maybe
+  | try_it
+  | keep
+  | drop
+  | undo
+  | redo
+  | hint
+  | close_hint
 
 // These are on the help sheet. The digits would crowd it, so a sentence covers them.
 pub const listed: List<Command<Action>> = [

@@ -1,8 +1,8 @@
 import test_tabs { BrowserTab, css, open_tab }
 import ./catalog { Entry }
 import ./player {
-  begin_drag, draw, has_mark, maybes_shown, numbers_shown, pick, point, shows_wire, trace_path,
-  write_in, write_maybes,
+  begin_drag, draw, has_mark, maybes_shown, numbers_shown, pick, point, read_out, shows_wire,
+  trace_path, write_in, write_maybes,
 }
 import ./rules/helpers { walk }
 
@@ -11,6 +11,7 @@ with test_tabs
 fn is_in_trial(tab: BrowserTab) -> Bool {
   is_open = tab.is_visible("A trial is open.")
   expect tab.texts(css(".trial button")).join(" ") == if is_open { "Keep Drop" } else { "Try" }
+  if not is_open { expect tab.count(css(".on-trial, .hatched, .stripes")) == 0 }
   is_open
 }
 
@@ -33,6 +34,15 @@ fn expect_overturned(tab: BrowserTab, is_open: Bool) {
   expect is_in_trial(tab) == is_open
   expect numbers_shown(tab) == ". 1 −1 1 1 . 1 . −1" and maybes_shown(tab, "B1") == ""
   expect shows_wire(tab, walk(1, 0, "E")) and has_mark(tab, ".wrong", walk(2, 0, "S")[0])
+  pick(tab, 1, 0)
+  if is_open {
+    expect read_out(tab) == "B1, penciled 1, on trial. Wire on its north side heads east, on trial."
+    expect tab.count(css(".on-trial")) == 2 and tab.count(css("[data-cell=B1] .hatched")) == 1
+    expect has_mark(tab, ".arrow.on-trial", walk(1, 0, "E")[0])
+    expect tab.attribute(css(".stripes"), "d") == "M100 0L200 0"
+  } else {
+    expect read_out(tab) == "B1, penciled 1. Wire on its north side heads east."
+  }
 }
 
 fn expect_put_back(tab: BrowserTab) {
@@ -58,6 +68,22 @@ test "Drop puts the board back and Keep leaves it, and undoing either opens the 
   tab.click("Undo")
   tab.click("Drop")
   expect_put_back(tab)
+}
+
+test "changed maybes and a strand that's turned around are on trial, until they're changed back" {
+  tab = open_tab("/?puzzle=lesson-4")
+  tab.focus(css("#board"))
+  for key in ["right", "m", "1", "shift+right", "shift+down", "t", "0", "shift+down"] {
+    tab.press(key)
+  }
+
+  expect read_out(tab)
+    == "A1, maybe 0 or 1, on trial. The battery on its north side heads east. Wire on its east side heads south. Wire on its south side heads east, on trial."
+  expect tab.count(css(".on-trial")) == 2 and tab.count(css("[data-cell=A1] .hatched")) == 1
+  for key in ["0", "shift+down", "shift+down"] { tab.press(key) }
+  expect is_in_trial(tab)
+    and tab.count(css(".on-trial")) == 0
+    and not read_out(tab).contains("trial")
 }
 
 test "a trial stays with its puzzle through a reload, and can be dropped in another tab" {
@@ -118,6 +144,7 @@ test "a hint that's showing outlasts Try, and its move joins the trial, even the
   tab.click("Hint")
   tab.click("Try")
   tab.click("Lay it")
+  expect tab.count(css(".on-trial")) == 1 and has_mark(tab, ".on-trial", walk(0, 2, "N")[0])
   for _ in 0..2 { tab.press("h") }
   expect tab.is_visible("It's alive!") and not is_in_trial(tab)
   tab.click("Undo")
@@ -183,7 +210,7 @@ test "Start over clears maybes and a trial, and on a phone the board stays in vi
   }
 
   expect is_in_trial(tab) and maybes_shown(tab, "C3") == "−3 −2 −1 0 1 2 3"
-  expect tab.texts(css("#board .penciled")) == ["1"]
+  expect tab.texts(css(".on-trial")) == ["1"] and tab.count(css(".on-trial[data-cell=B1]")) == 1
 }
 
 test "Controls lists the keys for maybes and trials" {

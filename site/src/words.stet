@@ -1,4 +1,5 @@
 // How the page names numbers and places.
+import ./rules/attempt { Attempt }
 import ./rules/circuit { laps }
 import ./rules/grid { BoardSize, Cell, Heading, Peg, Strand }
 import ./rules/sketch { Sketch }
@@ -51,18 +52,25 @@ pub fn list_places(names: [Text]) -> Text {
 }
 
 // What a screen reader says of a cell: its number, and the wire along its sides.
-pub fn describe_cell(sketch: Sketch, cell: Cell, is_solved: Bool) -> Text {
-  var text = "{cell_name(cell)}, {describe_number(sketch, cell, is_solved)}."
+pub fn describe_cell(attempt: Attempt, cell: Cell, is_solved: Bool) -> Text {
+  sketch = attempt.sketch
+  var text = "{cell_name(cell)}, {describe_number(sketch, cell, is_solved)}"
+  text += ending(attempt.has_cell_on_trial(cell))
   for side in Heading.all {
     for strand in [cell.side(side), cell.side(side).reversed()] {
       if sketch.strands.has(strand) {
         what = if strand == sketch.clues.battery { "The battery" } else { "Wire" }
-        text += " {what} on its {side.name} side heads {strand.heading.name}."
+        text += " {what} on its {side.name} side heads {strand.heading.name}"
+        text += ending(attempt.has_strand_on_trial(strand))
       }
     }
   }
 
   text
+}
+
+fn ending(is_on_trial: Bool) -> Text {
+  if is_on_trial { ", on trial." } else { "." }
 }
 
 // A solved board shows the wire's laps in every cell, whatever was penciled there.

@@ -1,5 +1,4 @@
 .frame {
-  position: relative;
   background: radial-gradient(circle at 40% 25%, #1b2d2b, var(--board) 75%);
   border-radius: 20px;
   box-shadow: 0 0 0 1px #000, 0 0 0 5px #3a2a1c, 0 0 0 6px #5b432b, 0 24px 50px #000a;
@@ -9,6 +8,8 @@
 .frame.is-in-trial { outline: 2px dashed var(--trial); outline-offset: 2px; }
 
 /* It lies on the frame and takes no room, so nothing moves when it comes or goes. */
+.trial-notice { position: relative; }
+
 .trial-notice p {
   position: absolute;
   bottom: -0.6rem;

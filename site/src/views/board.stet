@@ -3,6 +3,7 @@ import ../game
 import ../hints
 import ../pointing { Spot, Target }
 import ../rules/current
+import ../rules/grid
 import ../words
 import ./advice { HintMarks }
 import ./faults { FaultMarks }
@@ -53,13 +54,16 @@ pub view Board() {
       if game.attempt.is_in_trial() { <p>"A trial is open."</p> }
     </div>
     <p class="sr-only" id="selection" aria-live="polite">
-      if game.selected is some(cell) { {words.describe_cell(game.sketch, cell, game.is_solved)} }
+      if game.selected is some(cell) { {words.describe_cell(game.attempt, cell, game.is_solved)} }
     </p>
   </div>
 }
 
 view Unfinished(hovered: Target?) {
-  <Cells numbers={game.sketch.numbers()} clues={game.puzzle.clues.numbers}/>
+  live cells_on_trial = grid.cells(game.puzzle.size()).filter(cell => game.attempt.has_cell_on_trial(cell))
+  live wire_on_trial = game.sketch.strands.keys().filter(strand => game.attempt.has_strand_on_trial(strand))
+
+  <Cells numbers={game.sketch.numbers()} clues={game.puzzle.clues.numbers} on_trial={@cells_on_trial}/>
   <Pegs sketch={game.sketch}/>
   if game.grip is none and hovered is some(:edge(strand)) {
     <path class="hovered" d="M-34 0H34" transform={shapes.onto(strand)}/>
@@ -74,8 +78,8 @@ view Unfinished(hovered: Target?) {
   if game.fault is some(fault) and fault is not :collisions(_) {
     <FaultMarks sketch={game.sketch} fault={fault}/>
   }
-  <Wire sketch={game.sketch}/>
-  <Arrows sketch={game.sketch}/>
+  <Wire sketch={game.sketch} on_trial={@wire_on_trial}/>
+  <Arrows sketch={game.sketch} on_trial={@wire_on_trial}/>
   <HintMarks/>
   for cell in game.sketch.maybes.keys() key cell {
     if not hints.writes_in(cell) {

@@ -27,15 +27,25 @@ text {
 .cell.penciled rect { fill-opacity: 0.55; }
 .cell.penciled text { font: italic 400 38px var(--font-sans); }
 
-.maybes text {
-  fill: #e6ecea;
+#hatching path { stroke: var(--trial); stroke-width: 5; opacity: 0.22; }
+
+.cell rect.hatched {
+  fill: url(#hatching);
+  fill-opacity: 1;
+  stroke: var(--trial);
+  stroke-width: 3;
+  stroke-dasharray: 9 7;
+}
+
+/* An outline keeps a number clear of the hatching, and of a hint's ring. */
+.maybes text, .on-trial text {
   stroke: var(--board);
   stroke-width: 4;
   stroke-linejoin: round;
   paint-order: stroke;
-  font-weight: 600;
 }
 
+.maybes text { fill: #e6ecea; font-weight: 600; }
 .maybes .warm { fill: #ffe2a8; }
 .maybes .cool { fill: #b5e6ff; }
 
@@ -67,6 +77,8 @@ text {
 .copper.bridge .rim { stroke-dasharray: 0 7 30 7; }
 .copper.bridge .core { stroke-dasharray: 0 4 36 4; }
 
+.stripes { fill: none; stroke: #1d1430; stroke-width: 15; stroke-dasharray: 0 6 6 6; }
+
 .arrow {
   fill: #ffd9ae;
   stroke: #57260d;
@@ -75,6 +87,7 @@ text {
 }
 
 .arrow.dull { fill: #bd9a80; }
+.arrow.on-trial { fill: #1d1430; stroke: var(--trial); stroke-width: 3.5; }
 
 .battery .terminal { fill: #e8e4da; stroke: #000a; stroke-width: 2; }
 .battery .case { fill: #20262b; stroke: #cfd6d8; stroke-width: 2; }

@@ -6,18 +6,26 @@ import ../rules/sketch { Note, Sketch }
 import ../words
 import ./shapes { pitch }
 
-// The cells, tinted by their numbers. Those that aren't clues are drawn in pencil.
-pub view Cells(numbers: Numbers, clues: Numbers, has_labels: Bool = true) {
+// The cells, tinted by their numbers. Those that aren't clues are drawn in pencil, and those that are
+// on trial are hatched.
+pub view Cells(numbers: Numbers, clues: Numbers, has_labels: Bool = true, on_trial: [Cell] = []) {
+  if not on_trial.is_empty() {
+    <pattern id="hatching" width="16" height="16" patternUnits="userSpaceOnUse" patternTransform="rotate(45)">
+      <path d="M8 0V16"/>
+    </pattern>
+  }
   for cell in grid.cells(numbers.size) key cell {
     number = numbers.at(cell)
     <g
       class="cell"
       class.penciled={has_labels and number != clues.at(cell)}
+      class.on-trial={on_trial.has(cell)}
       data-cell={words.cell_name(cell)}
       data-laps={number}
       transform={shapes.middle_of(cell)}
     >
       <rect x="-47" y="-47" width="94" height="94" rx="14"/>
+      if on_trial.has(cell) { <rect class="hatched" x="-44" y="-44" width="88" height="88" rx="12"/> }
       if has_labels and number is some(laps) { <text>{words.signed(laps)}</text> }
     </g>
   }
@@ -74,18 +82,19 @@ pub view Coordinates(size: BoardSize) {
   </g>
 }
 
-// Wire shines if the battery's current reaches it, and is dull otherwise.
-pub view Wire(sketch: Sketch) {
+// Wire shines if the battery's current reaches it, and is dull otherwise. On trial, it's striped.
+pub view Wire(sketch: Sketch, on_trial: [Strand] = []) {
   live bright = current.from_battery(sketch).path
   live dull = sketch.strands.keys().filter(strand => not @bright.has(strand))
 
   <Copper outline={shapes.wire(sketch, @dull)} is_dull={true}/>
   <Copper outline={shapes.wire(sketch, @bright)}/>
+  if not on_trial.is_empty() { <path class="stripes" d={shapes.wire(sketch, on_trial)}/> }
   <Copper outline={shapes.bridges(sketch, @dull)} is_dull={true} is_bridge={true}/>
   <Copper outline={shapes.bridges(sketch, @bright)} is_bridge={true}/>
 }
 
-pub view Arrows(sketch: Sketch) {
+pub view Arrows(sketch: Sketch, on_trial: [Strand] = []) {
   live bright = current.from_battery(sketch).path
 
   for strand in sketch.strands.keys() key strand {
@@ -93,6 +102,7 @@ pub view Arrows(sketch: Sketch) {
       <path
         class="arrow"
         class.dull={not @bright.has(strand)}
+        class.on-trial={on_trial.has(strand)}
         d="M-9 -13L13 0L-9 13L-4 0Z"
         transform={shapes.onto(strand)}
       />

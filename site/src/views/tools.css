@@ -26,7 +26,7 @@ button { height: 2.75rem; }
 .pad [aria-pressed="true"] { box-shadow: inset 0 0 0 2px #fff3d6; }
 
 /* The keys' numbers shrink into a corner, as maybes do in a cell. */
-.writes-maybes button:not(:last-child) { padding: 0 0.9rem 0.9rem 0; font-size: 0.85rem; }
+.writes-maybes button:not(:last-child) { padding: 0 0.5rem 0.9rem 0; font-size: 0.85rem; }
 
 .maybe-switch {
   display: flex;
