@@ -21,7 +21,11 @@ view Page() {
     class="page dark"
     style.min-height="calc(100dvh + {@scrolled_at_press}px)"
     on.pointerdown={@scrolled_at_press = distance_scrolled()}
-    on.keydown={keys.run_shortcut(event)}
+    on.keydown={
+      // A key counts as a press if it may end a trial, or bring one back by Undo or Redo.
+      if game.attempt.is_in_trial() or event.ctrl or event.meta { @scrolled_at_press = distance_scrolled() }
+      keys.run_shortcut(event)
+    }
   >
     <header class="masthead">
       <h1>"Turns of Copper Wire"</h1>

@@ -60,10 +60,16 @@ pub view Board() {
 }
 
 view Unfinished(hovered: Target?) {
-  live cells_on_trial = grid.cells(game.puzzle.size()).filter(cell => game.attempt.has_cell_on_trial(cell))
-  live wire_on_trial = game.sketch.strands.keys().filter(strand => game.attempt.has_strand_on_trial(strand))
+  live cells_on_trial =
+    grid.cells(game.puzzle.size()).filter(cell => game.attempt.has_cell_on_trial(cell))
+  live wire_on_trial =
+    game.sketch.strands.keys().filter(strand => game.attempt.has_strand_on_trial(strand))
 
-  <Cells numbers={game.sketch.numbers()} clues={game.puzzle.clues.numbers} on_trial={@cells_on_trial}/>
+  <Cells
+    numbers={game.sketch.numbers()}
+    clues={game.puzzle.clues.numbers}
+    on_trial={@cells_on_trial}
+  />
   <Pegs sketch={game.sketch}/>
   if game.grip is none and hovered is some(:edge(strand)) {
     <path class="hovered" d="M-34 0H34" transform={shapes.onto(strand)}/>

@@ -48,6 +48,50 @@ test "the board stays where it is, whatever a press does to the messages around 
   expect tab.bounding_box(css("#board")) == board
 }
 
+test "the board stays where it is as a trial opens and ends, by a press or by a key" {
+  set_time_limit(120s)
+  (width, height) = each((390, 800), (1366, 650))
+  (button, key) = each(("Keep", "k"), ("Drop", "d"))
+  uses_keys = each(false, true)
+  tab = open_tab("/?puzzle=lesson-7")
+  tab.resize(width, height)
+  tab.set_frame_rate(5)
+  for (target, shortcut) in [("Try", "t"), (button, key)] {
+    // Drop takes this fault's long message away.
+    if target != "Try" { draw(tab, 1, 0, "SWN") }
+    tab.scroll_by(css(".guide"), 0.0, 2000.0)
+    tab.hover(target)
+    board = tab.bounding_box(css("#board"))
+    if uses_keys {
+      tab.press(shortcut)
+    } else {
+      tab.pointer_down()
+      tab.pointer_up()
+    }
+
+    wait(200ms)
+    expect tab.is_visible("A trial is open.") == (target == "Try")
+    expect tab.bounding_box(css("#board")) == board
+  }
+}
+
+test "the board stays where it is when Undo's key opens a trial that had cleared a fault" {
+  set_time_limit(120s)
+  tab = open_tab("/?puzzle=lesson-7")
+  tab.resize(390, 800)
+  tab.set_frame_rate(5)
+  draw(tab, 1, 0, "SWN")
+  tab.press("t")
+  draw(tab, 0, 0, "S")
+  tab.press("d")
+  tab.scroll_by(css(".guide"), 0.0, 2000.0)
+  (board, said) = (tab.bounding_box(css("#board")), tab.texts(css(".notes")))
+  tab.press("ctrl+z")
+  wait(200ms)
+  expect tab.is_visible("A trial is open.") and tab.texts(css(".notes")) != said
+  expect tab.bounding_box(css("#board")) == board
+}
+
 test "a solved board reads out a cell's number, and not the wrong one that was penciled there" {
   tab = open_tab("/?puzzle=lesson-7")
   write_in(tab, 1, 0, "−3")
