@@ -23,7 +23,9 @@ view Page() {
     on.pointerdown={@scrolled_at_press = distance_scrolled()}
     on.keydown={
       // A key counts as a press if it may end a trial, or bring one back by Undo or Redo.
-      if game.attempt.is_in_trial() or event.ctrl or event.meta { @scrolled_at_press = distance_scrolled() }
+      if game.attempt.is_in_trial() or event.ctrl or event.meta {
+        @scrolled_at_press = distance_scrolled()
+      }
       keys.run_shortcut(event)
     }
   >

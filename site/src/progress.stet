@@ -41,15 +41,38 @@ fn Work.of(sketch: Sketch) -> Work {
 
 // Saved work is laid again by the sketch's own moves, so it can't break the sketch's rules.
 fn Work.sketch(self, clues: Position) -> Sketch {
+  claim result.clues == clues
+  claim every original: Sketch {
+    if original.clues == clues and @is_record_of(original) {
+      have_same_wire(result, original) and have_same_notes(result, original)
+    }
+  }
+
   var sketch = Sketch.drawn(clues, @strands)
   spec wire = sketch.strands
-  for cell, numbers in @maybes { sketch.set_maybes(cell, numbers) }
+  for cell, numbers in @maybes {
+    invariant sketch.clues == clues and identical(sketch.strands, wire) and sketch.notes.is_empty()
+    invariant every other: Cell {
+      if @maybes.get(other) is some(saved)
+          and not _rest.has(other)
+          and not saved.is_empty()
+          and clues.numbers.at(other) is none {
+        sketch.maybes.get(other) == saved
+      } else {
+        not sketch.maybes.has(other)
+      }
+    }
+
+    sketch.set_maybes(cell, numbers)
+  }
+
   for at, (cell, number) in @notes {
     invariant sketch.clues == clues and identical(sketch.strands, wire)
     invariant at > 0 or sketch.notes.is_empty()
     invariant every original: Sketch {
       if original.clues == clues and @is_record_of(original) {
         (every noted, note in sketch.notes { original.notes.get(noted) == note })
+          and (every other: Cell { sketch.maybes.get(other) == original.maybes.get(other) })
           and every i in 0..at { sketch.notes.has(@notes[i].0) }
       }
     }
@@ -184,18 +207,50 @@ fn Progress.sketch_of(self, entry: Entry, puzzle: Puzzle) -> Sketch {
 
 pub fn Progress.attempt_of(self, entry: Entry, puzzle: Puzzle) -> Attempt {
   claim result.sketch.clues == puzzle.clues
+  claim if @unfinished.get(entry.name()) is some(work)
+      and @trials.get(entry.name()) is some(trial) {
+    every first: Sketch {
+      every last: Sketch {
+        if is_unsolved(first, puzzle)
+            and trial.is_record_of(first)
+            and is_unsolved(last, puzzle)
+            and work.is_record_of(last) {
+          has_trial_from(result, first)
+        }
+      }
+    }
+  }
 
   sketch = @sketch_of(entry, puzzle)
   if not @unfinished.has(entry.name()) { return Attempt(sketch) }
   beginning = @trials.get(entry.name()) else return Attempt(sketch)
   var attempt = Attempt(beginning.sketch(puzzle.clues))
+  prove every first: Sketch {
+    if is_unsolved(first, puzzle) and beginning.is_record_of(first) {
+      is_unsolved(attempt.sketch, puzzle)
+    }
+  } by {
+    same_wire_is_unsolved(attempt.sketch, first, puzzle)
+  }
+
+  prove every last: Sketch {
+    if is_unsolved(last, puzzle)
+        and @unfinished.get(entry.name()) is some(work)
+        and work.is_record_of(last) {
+      is_unsolved(sketch, puzzle)
+    }
+  } by {
+    same_wire_is_unsolved(sketch, last, puzzle)
+  }
+
   attempt.open_trial(puzzle)
   attempt.redraw(sketch, puzzle)
   attempt
 }
 
 // Nothing calls this. It's here for its claim: whatever else has been saved, work comes back as it
-// was, except that a solved puzzle's pencil marks and maybes are dropped.
+// was, except that a solved puzzle's pencil marks and maybes are dropped. No trial comes back that
+// wasn't open.
 pub fn work_comes_back(
   take progress: Progress,
   entry: Entry,
@@ -208,15 +263,65 @@ pub fn work_comes_back(
   sketch = attempt.sketch
   is_solved = sketch.solves(puzzle)
   progress.record(entry, attempt, is_solved)
-  back = progress.attempt_of(entry, puzzle).sketch
+  reopened = progress.attempt_of(entry, puzzle)
+  back = reopened.sketch
   proof_only(
     have_same_wire(back, sketch)
+      and (not reopened.is_in_trial() or (attempt.is_in_trial() and not is_solved))
       and if is_solved {
         back.notes.is_empty() and back.maybes.is_empty()
       } else {
         have_same_notes(back, sketch)
       }
   )
+}
+
+// Nothing calls this either. It claims that Drop gives back the board that the trial began with,
+// after any boards that leave the puzzle unsolved, each of which may be saved and opened again.
+pub fn drop_goes_back(
+  take progress: Progress,
+  entry: Entry,
+  puzzle: Puzzle,
+  first: Sketch,
+  steps: [(Sketch, Bool)],
+) -> ProofOnly<Bool> {
+  proved require is_unsolved(first, puzzle) and every step in steps { is_unsolved(step.0, puzzle) }
+  claim result
+
+  var attempt = Attempt(first)
+  attempt.open_trial(puzzle)
+  for (board, is_reopened) in steps {
+    invariant attempt.sketch.clues == puzzle.clues
+    invariant has_trial_from(attempt, first)
+
+    attempt.redraw(board, puzzle)
+    prove has_trial_from(attempt, first) and is_unsolved(attempt.sketch, puzzle)
+    is_solved = attempt.sketch.solves(puzzle)
+    prove not is_solved
+    progress.record(entry, attempt, is_solved)
+    prove progress.unfinished.get(entry.name()) is some(work) and work.is_record_of(attempt.sketch)
+    prove progress.trials.get(entry.name()) is some(trial) and trial.is_record_of(first)
+    if is_reopened { attempt = progress.attempt_of(entry, puzzle) }
+  }
+
+  attempt.drop_trial()
+  proof_only(have_same_wire(attempt.sketch, first) and have_same_notes(attempt.sketch, first))
+}
+
+spec fn has_trial_from(attempt: Attempt, first: Sketch) -> Bool {
+  attempt.beginning is some(beginning)
+    and have_same_wire(beginning, first)
+    and have_same_notes(beginning, first)
+}
+
+proof fn same_wire_is_unsolved(one: Sketch, other: Sketch, puzzle: Puzzle) {
+  claim if have_same_wire(one, other) and one.is_drawing_of(puzzle.answer) {
+    other.is_drawing_of(puzzle.answer)
+  }
+}
+
+spec fn is_unsolved(sketch: Sketch, puzzle: Puzzle) -> Bool {
+  sketch.clues == puzzle.clues and not sketch.is_drawing_of(puzzle.answer)
 }
 
 spec fn have_same_wire(one: Sketch, other: Sketch) -> Bool {

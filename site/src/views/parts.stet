@@ -6,11 +6,17 @@ import ../rules/sketch { Note, Sketch }
 import ../words
 import ./shapes { pitch }
 
-// The cells, tinted by their numbers. Those that aren't clues are drawn in pencil, and those that are
-// on trial are hatched.
+// The cells, tinted by their numbers. Those that aren't clues are drawn in pencil, and those that
+// are on trial are hatched.
 pub view Cells(numbers: Numbers, clues: Numbers, has_labels: Bool = true, on_trial: [Cell] = []) {
   if not on_trial.is_empty() {
-    <pattern id="hatching" width="16" height="16" patternUnits="userSpaceOnUse" patternTransform="rotate(45)">
+    <pattern
+      id="hatching"
+      width="16"
+      height="16"
+      patternUnits="userSpaceOnUse"
+      patternTransform="rotate(45)"
+    >
       <path d="M8 0V16"/>
     </pattern>
   }
@@ -25,7 +31,9 @@ pub view Cells(numbers: Numbers, clues: Numbers, has_labels: Bool = true, on_tri
       transform={shapes.middle_of(cell)}
     >
       <rect x="-47" y="-47" width="94" height="94" rx="14"/>
-      if on_trial.has(cell) { <rect class="hatched" x="-44" y="-44" width="88" height="88" rx="12"/> }
+      if on_trial.has(cell) {
+        <rect class="hatched" x="-44" y="-44" width="88" height="88" rx="12"/>
+      }
       if has_labels and number is some(laps) { <text>{words.signed(laps)}</text> }
     </g>
   }
