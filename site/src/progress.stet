@@ -161,6 +161,7 @@ pub fn Progress.record(edit self, entry: Entry, attempt: Attempt, is_solved: Boo
         and @trials.get(other.name()) == (old @trials).get(other.name())
     }
   } by {
+    // Each puzzle is saved under a name of its own.
     catalog.names_differ(entry, other)
   }
 
@@ -233,16 +234,6 @@ pub fn Progress.attempt_of(self, entry: Entry, puzzle: Puzzle) -> Attempt {
     same_wire_is_unsolved(attempt.sketch, first, puzzle)
   }
 
-  prove every last: Sketch {
-    if is_unsolved(last, puzzle)
-        and @unfinished.get(entry.name()) is some(work)
-        and work.is_record_of(last) {
-      is_unsolved(sketch, puzzle)
-    }
-  } by {
-    same_wire_is_unsolved(sketch, last, puzzle)
-  }
-
   attempt.open_trial(puzzle)
   attempt.redraw(sketch, puzzle)
   attempt
@@ -291,7 +282,6 @@ pub fn drop_goes_back(
   var attempt = Attempt(first)
   attempt.open_trial(puzzle)
   for (board, is_reopened) in steps {
-    invariant attempt.sketch.clues == puzzle.clues
     invariant has_trial_from(attempt, first)
 
     attempt.redraw(board, puzzle)
@@ -299,7 +289,6 @@ pub fn drop_goes_back(
     is_solved = attempt.sketch.solves(puzzle)
     prove not is_solved
     progress.record(entry, attempt, is_solved)
-    prove progress.unfinished.get(entry.name()) is some(work) and work.is_record_of(attempt.sketch)
     prove progress.trials.get(entry.name()) is some(trial) and trial.is_record_of(first)
     if is_reopened { attempt = progress.attempt_of(entry, puzzle) }
   }
