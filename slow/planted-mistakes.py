@@ -52,6 +52,16 @@ MISTAKES = [
      "hints.tests", "rings the cell"),
     ("keys.stet", 'keys: "delete"', 'keys: "end"',
      "keys.tests", "Delete rubs out"),
+    ("game.stet", "@selected = none\n  @writes_maybes = false", "@selected = none",
+     "maybes.tests", "M flips"),
+    ("rules/sketch.stet", "numbers.keys().sorted()", "numbers.keys()",
+     "maybes.tests", "with the switch on, a number"),
+    ("game.stet", "if theirs == ours or", "if theirs.sketch == ours.sketch or",
+     "trials.tests", "reach another tab"),
+    ("game.stet", "if @attempt == before", "if @attempt.sketch == before.sketch",
+     "trial_model.tests", "a plain model"),
+    ("app.stet", " or event.ctrl or event.meta", "",
+     "views/board.tests", "had cleared a fault"),
 ]
 
 
