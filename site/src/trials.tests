@@ -213,9 +213,11 @@ test "Start over clears maybes and a trial, and on a phone the board stays in vi
   expect tab.texts(css(".on-trial")) == ["1"] and tab.count(css(".on-trial[data-cell=B1]")) == 1
 }
 
-test "Controls lists the keys for maybes and trials" {
+test "Controls lists the keys for maybes and trials, and opens at its top on a phone" {
   tab = open_tab("/")
+  tab.resize(390, 800)
   tab.click("Controls")
+  expect tab.bounding_box(css("dialog h2")).y >= tab.bounding_box(css("dialog")).y
   expect tab.texts(css("dl.shortcuts dt"))[1..5]
     == ["Turn Maybe on or off", "Try: open a trial", "Keep the trial", "Drop the trial"]
   expect tab.texts(css("dl.shortcuts dd"))[1..5] == ["M", "T", "K", "D"]

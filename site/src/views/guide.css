@@ -27,3 +27,4 @@ li::marker { color: var(--copper); }
 b { color: var(--foreground); font-weight: 600; }
 .warm { color: #ffd27f; }
 .cool { color: #9cdcff; }
+dialog h2 { outline: none; }

@@ -60,7 +60,8 @@ view Example() {
 
 view Controls(on.close) {
   <dialog.Dialog aria-label="Controls" on.close={on.close()}>
-    <h2>"Controls"</h2>
+    // With the focus on Done, a short window would open this scrolled to its end.
+    <h2 tabindex="-1" autofocus>"Controls"</h2>
     <ul>
       <li><b>"Drag"</b> " from peg to peg to lay wire. Drag against a strand to take it up."</li>
       <li>
