@@ -51,7 +51,8 @@ even then. While it's solved, the page doesn't say how many numbers are missing.
 Every number keeps its puzzle, repeats and all. Spark's 9,999 numbers give 6,170 different puzzles,
 and the first repeat is no. 124, which is no. 43. Coil has 9,923 and Dynamo 9,994.
 
-Start over doesn't ask first. Undo takes it back until the player reloads or opens another puzzle.
+Start over doesn't ask first, and nor does Drop. Undo takes either back until the player reloads or
+opens another puzzle, or another tab changes this one.
 
 Faults are marked from the rules alone, never from the answer, so right wire can be marked too. A
 crossing that has just the way in of one pass and the way out of the other is a corner for now. If
@@ -85,8 +86,10 @@ board.
 
 ### Maybes
 
-- The switch comes with the number pad, and is off whenever a puzzle opens.
-- Maybes are drawn small, lowest first, and read out as "B1, maybe −1, 0 or 1."
+- The switch comes with the number pad, and is off whenever a puzzle opens. A key that's held down
+  flips it, or a maybe, just once.
+- Maybes are drawn small, lowest first, and read out as "B1, maybe −1, 0 or 1." They're hidden while a
+  hint tries a number on in their cell, or crosses it out.
 - A cell has a penciled number or maybes, never both. Writing either replaces the other, and Rub out
   clears either. Each change is one step of Undo. A clue takes none.
 - A maybe isn't a number, even when it's alone. No fault or deduction rests on one, and none blocks a
@@ -100,7 +103,8 @@ board.
 - There's one trial at a time, and none opens on a solved board. While one is open the page says so,
   and Keep and Drop take Try's place.
 - Each strand, number or cell's maybes that's on the board, and wasn't so when the trial began, is on
-  trial. It looks different by more than color, and is read out as "on trial".
+  trial. Its cell is hatched, or its wire is striped with a hollow arrow, and it's read out as "on
+  trial". What a trial has taken away isn't marked.
 - Drop gives back exactly the board that the trial began with, whatever came between, reloads
   included.
 - Try, Keep and Drop are each one step of Undo and Redo, so undoing Keep or Drop opens the same trial
@@ -127,8 +131,10 @@ site/src/rules/circuit.stet defines it.
 **Hints**
 
 - There's a hint until the puzzle is solved. A strand or note that it calls wrong is there and is
-  wrong. It gives a number or a strand only when there's no mistake, and that is missing and is right.
-  Following it clears or fills that one edge or cell, and changes nothing else.
+  wrong, and maybes that it calls wrong are there and leave out the answer. It gives a number or a
+  strand only when there's no mistake, and that is missing and is right. Following it clears or fills
+  that one edge or cell, and changes nothing else.
+- Wrong maybes are pointed out after any wrong number, and before anything else.
 - The strand that a hint gives leaves a fault only if every missing strand would. Telling whether a
   strand would leave one is only tested.
 - A deduction's reasons are true of the board. Each limit follows from the cell that it names, a
@@ -138,15 +144,22 @@ site/src/rules/circuit.stet defines it.
 
 **The player's work**
 
-- The test for a win accepts a wire exactly when it's a circuit that fits the battery and the clues.
+- The test for a win accepts a wire exactly when it's a circuit that fits the battery and the clues,
+  whatever is penciled and whatever the maybes.
 - The player's wire stays on the board, has the battery in it, and never has two strands on one edge.
-  Pencil never covers a clue.
+  Neither pencil nor maybes cover a clue, and no cell has both.
 - Within those rules, each move does what was asked to its edge or cell, and changes no other.
 - Right wire and right notes are never said to collide, to misfit or to differ by more than one. While
-  the wire is unfinished, they're said to have no fault at all unless a crossing is half laid.
-- Work that's recorded comes back as it was, apart from a solved puzzle's pencil marks. Recording it
-  takes away no solved mark, and changes no other puzzle's work or mark. The proof stops before JSON
-  and the browser's storage.
+  the wire is unfinished, they're said to have no fault at all unless a crossing is half laid. That
+  holds whatever the maybes, and no maybe is among the numbers that faults and deductions start from.
+- Try opens a trial just when none is open and the board is unsolved. Keep leaves the board as it
+  stands, and so does solving, and both end the trial.
+- **Drop gives back the board that the trial began with,** after any moves that leave the puzzle
+  unsolved, and however often the work is recorded and opened again. Undo and other tabs are only
+  tested.
+- Work that's recorded comes back as it was, apart from a solved puzzle's pencil marks and maybes, and
+  no trial comes back that wasn't open. Recording it takes away no solved mark, and changes no other
+  puzzle's work, trial or mark. This proof and Drop's stop before JSON and the browser's storage.
 
 These say nothing of a call that panics or never ends, and the prover assumes that eleven functions
 that the claims call, such as the one that finds a strand's far end, return.
@@ -173,7 +186,12 @@ that the claims call, such as the one that finds a strand's far end, return.
   back on 200 drawn sketches, and another reads back the name of every peg and edge.
 - That each broken rule is noticed and marked in the right places, exactly which loops right wire is
   faulted for, and that the finished answer has no fault.
-- That a save survives JSON, and what's kept of a damaged one.
+- That maybes change no fault and no other hint. A test follows the hints through 24 drawn sketches,
+  with maybes and without.
+- What's on trial, that maybes come lowest first, and what Undo, Redo and Start over do to both. The
+  page is played at random beside a plain model.
+- That a save survives JSON, that one from before maybes and trials still opens, and what's kept of a
+  damaged one.
 - Everything on the page: what a drag, a click or a key does, what's drawn, the magnets' speeds,
   undo, addresses, a bad link's notice and saving. What a screen reader is given is tested as text,
   but not with a reader.
@@ -188,6 +206,7 @@ All of it is in site/src.
 | rules/position, limits, deduction, puzzle | The setter's reasoning, and why the answer is unique |
 | rules/winder, setter | Winding a random circuit, and removing its clues |
 | rules/sketch, current, inspection, hint | The player's work, what's wrong with it, and what comes next |
+| rules/attempt | That work together with any open trial, which is what Undo and a save keep |
 | catalog, lessons, progress, pointing, explanation, words | Plain helpers for the page |
 | game, hints, keys | The page's state |
 | views/ | What's drawn |
