@@ -26,6 +26,7 @@ It's written in Stet, whose pages are experimental. It has been tried only in Ch
 - **Click a blank cell** and then a number, to pencil it in. Only the wire has to be right.
 - **Maybe** (M) is a switch. While it's on, a number is added to the picked cell's maybes, or removed
   if it's there, so you can note "0 or 1".
+- **Wire it up** (W) lays the wire that the numbers call for, once every blank has one.
 - **Try** (T) opens a trial, in which you can follow a guess. **Keep** (K) leaves the board as it
   stands, and **Drop** (D) puts it back as it was.
 - **Hint** points out a mistake if you've made one. Otherwise it says where to look, then gives the
@@ -112,6 +113,21 @@ board.
 - Faults and hints take the board as it stands, and a hint's move joins the trial.
 - Solving the puzzle keeps the trial and ends it. Start over ends it and clears everything, and is
   offered even if there are only maybes or an open trial. Each is undone in one step, trial and all.
+
+### Wire it up
+
+- The button comes with the number pad, so Lessons 1 to 3 don't have it. It can be used once every
+  blank has a penciled number, right or wrong, and maybes don't count. Until then it's seen but can't
+  be used, and W does nothing. The same goes for a solved board, which takes no more wire.
+- It replaces all of the player's wire. Wherever two neighbors differ by exactly one, it lays a strand
+  between them with the higher number on the current's right, and the outside counts as 0. Wire on any
+  other edge is taken up. The battery stays as it is, whatever the numbers beside it call for.
+- The wire comes from the numbers on the board, never from the answer, and a press changes no number.
+  If every number is right, one press solves the puzzle, whatever wire was there.
+- The board is then judged as if that wire had been drawn by hand, so it may be solved or show a
+  fault. Changing a number afterward changes no wire until the next press.
+- A press is one step of Undo and Redo, or no step if it changes nothing. It's saved like any other
+  move, and joins an open trial.
 
 ## What's proved
 
