@@ -187,6 +187,23 @@ pub fn Sketch.numbers(self) -> Numbers {
   known
 }
 
+pub fn Sketch.has_every_number(self) -> Bool {
+  claim result == every cell: Cell { @clues.numbers.at(cell) is not none or @notes.has(cell) }
+
+  @numbers().blanks().is_empty()
+}
+
+// Replaces the player's wire with the wire that the numbers call for.
+pub fn Sketch.wire_up(edit self) {
+  // Hints and messages go by the strands' order, so wire that's called for isn't laid afresh.
+  numbers = @numbers()
+  for strand in @strands.keys() {
+    if not numbers.call_for(strand) { @lift(strand) }
+  }
+
+  for strand in numbers.strands() { @lay(strand) }
+}
+
 pub fn Sketch.is_untouched(self) -> Bool {
   @strands.size == 1 and @notes.is_empty() and @maybes.is_empty()
 }
