@@ -58,6 +58,8 @@ pub live has_pad = not @puzzle.deductions.is_empty()
 pub live can_pencil =
   not @is_solved and @selected is some(cell) and @puzzle.clues.numbers.at(cell) is none
 
+pub live can_wire_up = @has_pad and not @is_solved and @sketch.has_every_number()
+
 // What follows `puzzle=`, in small letters. `router.query` would miss it after `PUZZLE=`.
 fn name_in_address() -> Text? {
   query = try router.url.cut('#').0.cut('?').1
@@ -192,6 +194,10 @@ pub fn pencil(note: Note?) {
   } else {
     change(it => it.pencil(cell, note))
   }
+}
+
+pub fn wire_up() {
+  if @can_wire_up { change(it => it.wire_up()) }
 }
 
 pub fn follow_hint(hint: Hint) { change(it => hint.apply(edit it)) }

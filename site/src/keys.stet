@@ -13,6 +13,7 @@ pub type Action =
   | try_it
   | keep
   | drop
+  | wire_up
   | undo
   | redo
   | hint
@@ -25,6 +26,7 @@ pub const listed: List<Command<Action>> = [
   Command { id: :try_it, label: "Try: open a trial", keys: "t" },
   Command { id: :keep, label: "Keep the trial", keys: "k" },
   Command { id: :drop, label: "Drop the trial", keys: "d" },
+  Command { id: :wire_up, label: "Wire it up", keys: "w" },
   Command { id: :undo, label: "Undo", keys: "mod+z" },
   Command { id: :redo, label: "Redo", keys: "mod+shift+z" },
   Command { id: :hint, label: "Hint, and its next stage", keys: "h" },
@@ -73,6 +75,7 @@ pub fn run_shortcut(event: KeyEvent) {
     :try_it => game.open_trial()
     :keep => game.keep_trial()
     :drop => game.drop_trial()
+    :wire_up => game.wire_up()
     :undo => game.undo_step()
     :redo => game.redo_step()
     :hint => hints.advance()

@@ -76,6 +76,10 @@ view Controls(on.close) {
         " to note the numbers that a cell might be. Enter one again to remove it."
       </li>
       <li>
+        <b>"Wire it up"</b>
+        " replaces your wire with the wire that the numbers call for, once every blank has one."
+      </li>
+      <li>
         <b>"Try"</b> " opens a trial, to follow a guess. " <b>"Keep"</b>
         " leaves the board as it stands, and " <b>"Drop"</b> " puts it back as it was."
       </li>

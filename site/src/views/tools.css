@@ -5,7 +5,24 @@
   gap: 0.5rem;
 }
 
-.pad { display: grid; grid-template-columns: repeat(8, 1fr); gap: 0.3rem; width: 100%; }
+/* It leaves room in its row for Wire it up and nothing else, unless its keys would be too narrow. */
+.pad {
+  display: grid;
+  flex: 1 1 max(17rem, 100% - 7rem);
+  grid-template-columns: repeat(8, 1fr);
+  gap: 0.3rem;
+}
+
+/* On a phone its label takes two lines, since another row of tools would hide the board's message. */
+.wire-up {
+  flex: 0 0 clamp(3rem, 100% - 22rem, 6rem);
+  padding: 0 0.4rem;
+  font-size: 0.9rem;
+  line-height: 1.1;
+  white-space: normal;
+  text-wrap: balance;
+}
+
 .history { display: flex; flex: 1 1 6.75rem; justify-content: end; }
 
 /* It takes the same room with one button or two, so nothing moves when a trial opens or ends. */

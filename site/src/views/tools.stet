@@ -9,6 +9,9 @@ pub view Tools() {
   <div class="tools">
     if game.has_pad {
       <Pad/>
+      <button class="wire-up" disabled={not game.can_wire_up} on.click={game.wire_up()}>
+        "Wire it up"
+      </button>
       <MaybeSwitch/>
     }
     <Trial/>
