@@ -22,8 +22,9 @@ view Page() {
     style.min-height="calc(100dvh + {@scrolled_at_press}px)"
     on.pointerdown={@scrolled_at_press = distance_scrolled()}
     on.keydown={
-      // A key counts as a press if it may end a trial, or bring one back by Undo or Redo.
-      if game.attempt.is_in_trial() or event.ctrl or event.meta {
+      // A key counts as a press if it may wire up the board, end a trial, or bring one back by Undo
+      // or Redo.
+      if game.can_wire_up or game.attempt.is_in_trial() or event.ctrl or event.meta {
         @scrolled_at_press = distance_scrolled()
       }
       keys.run_shortcut(event)

@@ -92,6 +92,22 @@ test "the board stays where it is when Undo's key opens a trial that had cleared
   expect tab.bounding_box(css("#board")) == board
 }
 
+test "the board stays where it is when W takes a fault and a hint away" {
+  set_time_limit(120s)
+  tab = open_tab("/?puzzle=lesson-6")
+  tab.resize(390, 800)
+  write_in(tab, 1, 0, "1")
+  write_in(tab, 1, 2, "3")
+  draw(tab, 1, 0, "SWN")
+  tab.press("h")
+  tab.scroll_by(css(".guide"), 0.0, 2000.0)
+  (board, notes) = (tab.bounding_box(css("#board")), tab.bounding_box(css(".notes")))
+  tab.press("w")
+  wait(200ms)
+  expect tab.bounding_box(css(".notes")).height < notes.height
+  expect tab.bounding_box(css("#board")) == board
+}
+
 test "a solved board reads out a cell's number, and not the wrong one that was penciled there" {
   tab = open_tab("/?puzzle=lesson-7")
   write_in(tab, 1, 0, "−3")
