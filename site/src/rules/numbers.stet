@@ -72,11 +72,24 @@ pub fn Numbers.call_for(self, strand: Strand) -> Bool {
 // Every strand that the numbers call for.
 pub fn Numbers.strands(self) -> List<Strand> {
   claim every strand in result { @call_for(strand) and strand.from.is_on(@size) }
+  claim every strand: Strand {
+    if strand.from.is_on(@size) and @call_for(strand) { result.has(strand) }
+  }
 
   var found = List<Strand>()
   for y in 0..=@size {
+    invariant @are_found_before(found, 0, y)
+
     for x in 0..=@size {
-      for heading in Heading.all {
+      invariant @are_found_before(found, x, y)
+
+      for at, heading in Heading.all {
+        invariant @are_found_before(found, x, y)
+        invariant every i in 0..at {
+          tried = Strand { from: Peg { x, y }, heading: Heading.all[i] }
+          if @call_for(tried) { found.has(tried) }
+        }
+
         strand = Strand { from: Peg { x, y }, heading }
         if @call_for(strand) { found.push(strand) }
       }
@@ -84,6 +97,15 @@ pub fn Numbers.strands(self) -> List<Strand> {
   }
 
   found
+}
+
+// Whether each strand that's called for, from a peg that's before (x, y) in reading order, is
+// found.
+spec fn Numbers.are_found_before(self, found: [Strand], x: Int, y: Int) -> Bool {
+  every strand: Strand {
+    is_before = strand.from.y < y or (strand.from.y == y and strand.from.x < x)
+    if strand.from.is_on(@size) and is_before and @call_for(strand) { found.has(strand) }
+  }
 }
 
 // Numbers in a checkerboard call for strands that meet head on, so neither could go straight.

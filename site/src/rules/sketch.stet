@@ -1,8 +1,8 @@
 // The player's work on a puzzle: the wire that they've laid, and the numbers and maybes that
 // they've penciled in.
-import ./circuit { Circuit, laps }
+import ./circuit { Circuit, laps, step_rule }
 import ./grid { Cell, Strand, most_laps }
-import ./numbers { Numbers }
+import ./numbers { Numbers, known_is_right }
 import ./position { Position }
 import ./puzzle { Puzzle }
 
@@ -195,13 +195,60 @@ pub fn Sketch.has_every_number(self) -> Bool {
 
 // Replaces the player's wire with the wire that the numbers call for.
 pub fn Sketch.wire_up(edit self) {
+  claim @clues == old @clues and identical(@notes, old @notes) and identical(@maybes, old @maybes)
+  claim every strand: Strand {
+    if strand != @clues.battery and can_be_laid(@clues, strand) {
+      @strands.has(strand)
+        == (@number_in(strand.left()) is some(left) and @number_in(strand.right()) == left + 1)
+    }
+  }
+
   // Hints and messages go by the strands' order, so wire that's called for isn't laid afresh.
   numbers = @numbers()
-  for strand in @strands.keys() {
+  (laid, wanted) = (@strands.keys(), numbers.strands())
+  for at, strand in laid {
+    invariant every other in @strands {
+      other == @clues.battery
+        or numbers.call_for(other)
+        or any i in at..laid.size { laid[i] == other }
+    }
+
     if not numbers.call_for(strand) { @lift(strand) }
   }
 
-  for strand in numbers.strands() { @lay(strand) }
+  for at, strand in wanted {
+    invariant every other in @strands { other == @clues.battery or numbers.call_for(other) }
+    invariant every i in 0..at {
+      if can_be_laid(@clues, wanted[i]) { @strands.has(wanted[i]) }
+    }
+
+    @lay(strand)
+  }
+}
+
+spec fn Sketch.number_in(self, cell: Cell) -> Int? {
+  if @notes.get(cell) is some(note) { Int(note) } else { @clues.numbers.at(cell) }
+}
+
+// Nothing calls this. It's here for its claim: if every number is right, wiring up solves the
+// puzzle, whatever wire was there.
+pub fn right_numbers_wire_up_the_answer(puzzle: Puzzle, take sketch: Sketch) -> ProofOnly<Bool> {
+  proved require sketch.clues == puzzle.clues and sketch.has_every_number()
+  proved require every cell, note in sketch.notes { note == laps(puzzle.answer.path, cell) }
+  claim result
+
+  spec numbers = sketch.numbers()
+  prove numbers.fit(puzzle.answer)
+  sketch.wire_up()
+  prove every strand: Strand {
+    if strand.is_on(numbers.size) { numbers.call_for(strand) == puzzle.answer.path.has(strand) }
+  } by {
+    known_is_right(numbers, puzzle.answer, strand.left())
+    known_is_right(numbers, puzzle.answer, strand.right())
+    step_rule(puzzle.answer, strand)
+  }
+
+  proof_only(sketch.solves(puzzle))
 }
 
 pub fn Sketch.is_untouched(self) -> Bool {
