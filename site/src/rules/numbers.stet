@@ -81,8 +81,6 @@ pub fn Numbers.strands(self) -> List<Strand> {
     invariant @are_found_before(found, 0, y)
 
     for x in 0..=@size {
-      invariant @are_found_before(found, x, y)
-
       for at, heading in Heading.all {
         invariant @are_found_before(found, x, y)
         invariant every i in 0..at {
