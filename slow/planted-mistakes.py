@@ -62,6 +62,14 @@ MISTAKES = [
      "trial_model.tests", "a plain model"),
     ("app.stet", " or event.ctrl or event.meta", "",
      "views/board.tests", "had cleared a fault"),
+    ("game.stet", "can_wire_up = @has_pad and ", "can_wire_up = ",
+     "wiring.tests", "teach drawing"),
+    ("game.stet", "not @is_solved and @sketch.has_every_number()", "@sketch.has_every_number()",
+     "wiring.tests", "under wrong numbers"),
+    ("game.stet", "if @can_wire_up {", "if @has_pad {",
+     "wiring.tests", "W waits"),
+    ("app.stet", "game.can_wire_up or ", "",
+     "views/board.tests", "when W takes"),
 ]
 
 

@@ -34,6 +34,9 @@ fn State.after(self, key: Str, x: Int, is_maybe_on: Bool) -> State {
     "k" => next.began = none
     "d" => next = State { board: @began else @board }
     "start over" => next = State {}
+
+    // C2 and B3 stay blank, so there's never a number in every cell.
+    "w" => {}
     else => {}
   }
 
@@ -57,7 +60,7 @@ test "maybes, trials, Undo and reloads agree with a plain model" {
   var rng = random.new(each(1..=4))
   keys: List<Text> = [
     "0", "0", "1", "1", "m", "backspace", "shift+up", "shift+up", "move", "t", "t", "t", "k", "d",
-    "ctrl+z", "ctrl+z", "ctrl+shift+z", "start over", "reload",
+    "ctrl+z", "ctrl+z", "ctrl+shift+z", "start over", "reload", "w",
   ]
   tab = open_tab("/?puzzle=lesson-4")
   tab.press_in(css("#board"), "right")
