@@ -14,7 +14,7 @@ friend the same one. Your work is kept in the browser.
     stet prove
     slow/every-puzzle.sh        # sets all 39,996 puzzles again, in a few minutes
     slow/every-hint.sh          # follows the hints through every puzzle, in a few minutes
-    slow/planted-mistakes.py    # sees that the page's tests catch 26 mistakes
+    slow/planted-mistakes.py    # sees that the page's tests catch 30 mistakes
     stet release                # writes the site to site/dist
 
 It's written in Stet, whose pages are experimental. It has been tried only in Chromium.
@@ -165,6 +165,11 @@ site/src/rules/circuit.stet defines it.
 - The player's wire stays on the board, has the battery in it, and never has two strands on one edge.
   Neither pencil nor maybes cover a clue, and no cell has both.
 - Within those rules, each move does what was asked to its edge or cell, and changes no other.
+- Wire it up leaves a strand on an edge just when the number on its right is one more than the number
+  on its left, apart from the battery's edge, and changes no number. The board counts as having every
+  number just when each blank has a penciled one.
+- **If every number is right, Wire it up solves the puzzle,** whatever wire was there. This proof and
+  the one above stop before the button and its key.
 - Right wire and right notes are never said to collide, to misfit or to differ by more than one. While
   the wire is unfinished, they're said to have no fault at all unless a crossing is half laid. That
   holds whatever the maybes, and no maybe is among the numbers that faults and deductions start from.
@@ -206,6 +211,7 @@ that the claims call, such as the one that finds a strand's far end, return.
   with maybes and without.
 - What's on trial, that maybes come lowest first, and what Undo, Redo and Start over do to both. The
   page is played at random beside a plain model.
+- When Wire it up can be pressed, and what a press does to Undo, a trial, the save and other tabs.
 - That a save survives JSON, that one from before maybes and trials still opens, and what's kept of a
   damaged one.
 - Everything on the page: what a drag, a click or a key does, what's drawn, the magnets' speeds,
