@@ -131,6 +131,10 @@ board.
 
 ## What's proved
 
+The proofs cover the game's rules, and stop short of the page. What a click, a drag or a key does, how
+things are worded and drawn, Undo, other tabs, and the trip through an address or the browser's storage
+are only tested.
+
 A *circuit* here is any closed wire on the board that keeps rules 2 and 3, as `is_circuit` in
 site/src/rules/circuit.stet defines it.
 
@@ -138,59 +142,67 @@ site/src/rules/circuit.stet defines it.
 
 - Rule 1 holds for every circuit's lap counts.
 - **Every puzzle has exactly one answer:** one circuit goes through its battery and fits its clues,
-  and no other does. That there's no other is proved from the deductions.
+  and no other does.
 - Rule 4: a puzzle's deductions fill each blank once, with the answer's number. Each rests only on the
-  clues and the deductions before it, and uses no technique that's harder than its level's.
-- The winder gives no number beyond three either way, and no puzzle's answer has one.
-- A puzzle's name in a link leads back to that level and number.
+  clues and the deductions before it, and is of a kind that its level allows.
+- No answer circles a cell more than three times, either way.
+- A puzzle's name, such as `dynamo-12`, leads back to that level and number.
 
 **Hints**
 
-- There's a hint until the puzzle is solved. A strand or note that it calls wrong is there and is
-  wrong, and maybes that it calls wrong are there and leave out the answer. It gives a number or a
-  strand only when there's no mistake, and that is missing and is right. Following it clears or fills
-  that one edge or cell, and changes nothing else.
+- There's a hint until the puzzle is solved.
+- A strand or a penciled number that a hint calls wrong is there and is wrong. Maybes that it calls
+  wrong are there and leave out the cell's true number.
+- A hint gives a number or a strand only when there's no mistake, and what it gives is missing and is
+  right.
+- Following a hint clears or fills that one edge or cell, and changes nothing else.
 - Wrong maybes are pointed out after any wrong number, and before anything else.
 - The strand that a hint gives leaves a fault only if every missing strand would. Telling whether a
   strand would leave one is only tested.
-- A deduction's reasons are true of the board. Each limit follows from the cell that it names, a
-  collision is at the peg that it names, a short circuit's loop closes and leaves wire out, and a dead
-  end's neighbor has no number left. Every other number within the limits is ruled out in one of those
-  ways. The proof stops before the reasons are put into words or drawn.
+- A hint's reasons are true of the board. How high and how low it says a cell can be follows from the
+  numbers that it names. Every number in that range but the right one really would make a checkerboard,
+  close a loop that leaves wire out, or leave a neighbor with no number, whichever the hint says.
 
 **The player's work**
 
-- The test for a win accepts a wire exactly when it's a circuit that fits the battery and the clues,
-  whatever is penciled and whatever the maybes.
+- A wire wins exactly when it's a circuit that fits the battery and the clues, whatever numbers or
+  maybes are penciled in.
 - The player's wire stays on the board, has the battery in it, and never has two strands on one edge.
-  Neither pencil nor maybes cover a clue, and no cell has both.
-- Within those rules, each move does what was asked to its edge or cell, and changes no other.
-- Wire it up leaves a strand on an edge just when the number on its right is one more than the number
-  on its left, apart from the battery's edge, and changes no number. The board counts as having every
-  number just when each blank has a penciled one.
-- **If every number is right, Wire it up solves the puzzle,** whatever wire was there. This proof and
-  the one above stop before the button and its key.
-- Right wire and right notes are never said to collide, to misfit or to differ by more than one. While
-  the wire is unfinished, they're said to have no fault at all unless a crossing is half laid. That
-  holds whatever the maybes, and no maybe is among the numbers that faults and deductions start from.
-- Try opens a trial just when none is open and the board is unsolved. Keep leaves the board as it
-  stands, and so does solving, and both end the trial.
-- **Drop gives back the board that the trial began with,** after any moves that leave the puzzle
-  unsolved, and however often the work is recorded and opened again. Undo and other tabs are only
-  tested.
-- Work that's recorded comes back as it was, apart from a solved puzzle's pencil marks and maybes, and
-  no trial comes back that wasn't open. Recording it takes away no solved mark, and changes no other
-  puzzle's work, trial or mark. This proof and Drop's stop before JSON and the browser's storage.
+  No penciled number or maybe covers a clue, and no cell has both.
+- Within those rules, each move on an edge or a cell does what was asked, and changes no other.
+- If the player's wire and numbers are right so far, the only fault that can be marked is a loop that
+  has closed. On an unfinished wire, that takes a crossing that's still a corner, as described above.
+  Maybes make no difference to this. That real faults are noticed is only tested.
+- A maybe is never among the numbers that faults and deductions start from.
 
-These say nothing of a call that panics or never ends, and the prover assumes that eleven functions
-that the claims call, such as the one that finds a strand's far end, return.
+**Wire it up**
+
+- The board counts as having every number exactly when each blank has a penciled one.
+- Apart from the battery's edge, Wire it up leaves a strand exactly where the number on its right is
+  one more than the number on its left. It changes no number.
+- **If every number is right, Wire it up solves the puzzle,** whatever wire was there.
+
+**Trials and saves**
+
+- Try opens a trial exactly when none is open and the board is unsolved. Keep leaves the board as it
+  stands, and so does solving, and both end the trial.
+- **Drop gives back the board that the trial began with,** whatever unsolved boards came between, and
+  however often the work was saved and opened again. That the player's moves leave the trial open, with
+  its beginning untouched, is only tested.
+- Saved work comes back as it was, apart from a solved puzzle's penciled numbers and maybes, and no
+  trial comes back that wasn't open.
+- Saving takes away no solved mark, and changes no other puzzle's work, trial or mark.
+
+The proofs about hints and saves take it for granted that the board in play belongs to the open puzzle,
+which is only tested. No proof speaks of a call that panics or never ends, and the prover assumes that
+eleven functions that the claims use, such as the one that finds a strand's far end, return.
 
 ## What's checked as it runs
 
 - Each time that a puzzle is made, proved code checks that its answer keeps the rules, fits the clues
   and circles no cell more than three times, and refuses the puzzle otherwise.
-- The winder checks that its first coil has three turns at most, and a hint checks that the sketch
-  belongs to its puzzle.
+- The setter checks that the coil that it starts winding from has three turns at most, and each hint
+  checks that the player's board belongs to its puzzle.
 
 ## What's only tested
 
