@@ -38,8 +38,8 @@ Each of these was seen. README.md allows them, or doesn't speak of them.
 - **A damaged save can cost a lot, with no message.** One that's cut short loses every puzzle's work and
   solved mark, and its text is kept only where a player won't look. One strand whose heading is "up",
   or one note of 1.5, costs all of that puzzle's work, where a note of 9 costs only itself.
-- **Holding H gives the puzzle away.** Thirty repeats, or about a second's worth, penciled in 9 of Spark
-  no. 1's 10 numbers.
+- **Holding H gives the puzzle away.** Thirty repeats, or about a second's worth, penciled in 10 of Spark
+  no. 1's 11 missing numbers.
 - **On a phone held sideways, the board doesn't fit.** At 844 × 390 it's 576 px tall, with the pad
   below that.
 
