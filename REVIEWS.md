@@ -61,3 +61,58 @@ Each of these was seen. README.md allows them, or doesn't speak of them.
   wide.
 
 No real phone, screen reader or other browser was tried.
+
+## 2027-01-09, a second look, of 606ecdb
+
+The code is the same as in the review above, so its two bugs stand. This one looked elsewhere, and
+found one small bug in the layout, and none in the puzzles, the rules or the saves.
+
+### Bug
+
+**3. On a narrow phone, the row of puzzle numbers runs off the screen from no. 995 on.**
+
+- Input: open `?puzzle=spark-1234` at 320 × 640.
+- Right: the page fits, as it does for no. 994. The test "the page fits a phone" asks that at this
+  width.
+- Seen: the page is 357 px wide and scrolls sideways. No. 1239 is cut off, and Later puzzles is wholly
+  off the screen. Nos. 995 and 9996 do it too. It fits at 360 px, but with the browser's text size at
+  20 px it's 442 px wide, which is too much even at 390.
+
+### For the owner to decide
+
+Each of these was seen. README.md allows them, or doesn't speak of them.
+
+- **A pinch on the board changes the wire, and doesn't zoom.** In Turbine no. 3 at 390 × 800, lay three
+  strands east from B4's northwest corner. Spread two fingers, with the first going west from D4's
+  northwest corner. Two of the strands are taken up. Also, while a thumb rests on the board's margin,
+  another finger can't draw.
+- **A drag whose release is lost goes on with no button down.** In Lesson 1, a press and a drag of one
+  edge, and then two moves with no button, left three strands. Those events were sent by hand. Whether
+  a real menu or a switch of windows loses the release wasn't tried.
+- **In a light high-contrast theme, the board loses its dark ground.** With forced colors, the 0s are
+  pale gray on white, the picked cell's frame is cream on white, and blank cells have no outline.
+- **The letter keys do nothing on a Russian keyboard.** H, M and T were tried. Ctrl+Z works, and so do
+  the buttons.
+- **On a short phone, messages are out of sight.** At 390 × 664, winning Lesson 1 puts "It's alive!"
+  and the link to Lesson 2 at 716 px, below the screen's end. A fault's words go in the same place.
+
+### What was tried
+
+- **One answer each.** A brute-force solver in C, which shares no code with the game and has no limit
+  of three laps, found exactly one answer to each of the 39,996 puzzles and the seven lessons.
+- **The built page beside a separate model,** for 1,885 random steps by mouse and by touch, moving
+  between lessons and levels with no reload. They agreed on the wire, numbers, maybes, what's on trial,
+  Undo, Redo, wins, and which fault is shown. A closed circuit that misses clues never came up. At 125
+  of those steps, a fresh tab drew the same board.
+- **Doing it twice:** quick repeated clicks and taps on the tools, Hint and an edge, and Enter or Space
+  held on a button. Chromium ignores a tap just after a flick across the board, but it does that on a
+  plain page too.
+- **Saves:** a browser that was closed or killed with a trial open, and a 4 MB save with every
+  numbered puzzle marked solved, where a move took 0.2 s. A solved board's memory didn't grow in a
+  minute.
+- **Hosting and links:** the site in a subfolder, `index.html` in the address, broken escapes, repeated
+  parameters, fragments, and Back from another page with Maybe on.
+- **Input and display:** a pen, a zoomed page, turning the phone during a drag, Caps Lock, French,
+  German and Dvorak keys, larger text, and eleven window sizes up to 2560 × 1440.
+
+The page was tried only in headless Chromium, with phones and keyboards emulated.
