@@ -85,6 +85,15 @@ The board never moves under the player's hand when a message or a control comes 
 waits for the next key however long that takes, unless the player picks another cell or changes the
 board.
 
+### Fingers
+
+- A pinch never changes the player's work. If a second finger lands before the first has changed any
+  wire, that touch lays nothing, takes nothing up and picks nothing, until every finger has lifted.
+- If it lands later, it's ignored and nothing zooms, even if the first has since put the wire back as it
+  was. Only a finger that lands with no other down can draw.
+- A finger anywhere on the page counts, since a pinch may be half on the board.
+- Two fingers that land together zoom the page in and out, on the board as off it.
+
 ### Maybes
 
 - The switch comes with the number pad, and is off whenever a puzzle opens. A key that's held down
@@ -226,6 +235,7 @@ eleven functions that the claims use, such as the one that finds a strand's far 
 - When Wire it up can be pressed, and what a press does to Undo, a trial, the save and other tabs.
 - That a save survives JSON, that one from before maybes and trials still opens, and what's kept of a
   damaged one.
+- The rule for fingers. Up to three land, slide and lift at random, on an emulated touch screen.
 - Everything on the page: what a drag, a click or a key does, what's drawn, the magnets' speeds,
   undo, addresses, a bad link's notice and saving. What a screen reader is given is tested as text,
   but not with a reader.
@@ -242,7 +252,7 @@ All of it is in site/src.
 | rules/sketch, current, inspection, hint | The player's work, what's wrong with it, and what comes next |
 | rules/attempt | That work together with any open trial, which is what Undo and a save keep |
 | catalog, lessons, progress, pointing, explanation, words | Plain helpers for the page |
-| game, hints, keys | The page's state |
+| game, hints, keys, fingers | The page's state, and what keys and fingers do to it |
 | views/ | What's drawn |
 
 Any change to the winder, the setter or the deductions may change which puzzle a number gives, and so
@@ -250,5 +260,6 @@ spoil links and saved work. Run slow/every-puzzle.sh after such a change, or a n
 
 The page uses Stet's look, icons, dialog, tooltips, shortcuts and extra/undo. It leaves out tabs,
 since levels are links with their own addresses; toasts, since a message about the board or a link
-should last as long as it's true; and extra/gestures, which turns several fingers into one pan or
-pinch, where wire has to follow just the first.
+should last as long as it's true; extra/gestures, which turns several fingers into one pan or pinch,
+where wire has to follow just the first; and extra/zoomable, since a drag lays wire and a pinch zooms
+the whole page.

@@ -1,6 +1,7 @@
 import page
 import site
 import widgets/tooltips
+import ./fingers
 import ./game
 import ./keys
 import ./views/advice { HintCard }
@@ -19,8 +20,14 @@ view Page() {
 
   <div
     class="page dark"
+    class.is-drawing={game.grip is some(grip) and grip.has_changed_wire}
     style.min-height="calc(100dvh + {@scrolled_at_press}px)"
-    on.pointerdown={@scrolled_at_press = distance_scrolled()}
+    on.pointerdown={
+      @scrolled_at_press = distance_scrolled()
+
+      // A pinch may have just one of its fingers on the board.
+      if fingers.is_extra(event) { game.add_finger() }
+    }
     on.keydown={
       // A key counts as a press if it may wire up the board, end a trial, or bring one back by Undo
       // or Redo.

@@ -39,7 +39,16 @@ pub var is_from_bad_link = false
 tested claim @attempt.sketch.clues == @puzzle.clues
 
 // A pointer that's down on the board. It has a peg once it has moved far enough to be a drag.
-pub data Grip { pointer: Int, start: Spot, at: Spot, peg: Peg? = none, before: Attempt }
+pub data Grip {
+  pointer: Int,
+  is_finger: Bool,
+  start: Spot,
+  at: Spot,
+  peg: Peg? = none,
+  has_changed_wire: Bool = false,
+  before: Attempt,
+}
+
 pub var grip: Grip? = none
 
 pub live is_solved = @sketch.solves(@puzzle)
@@ -108,25 +117,32 @@ fn take_saved_attempt() {
   @history.clear()
 }
 
-pub fn press(pointer: Int, at: Spot) {
+pub fn press(pointer: Int, at: Spot, is_finger: Bool) {
   if @is_solved or (@grip is some(grip) and grip.pointer != pointer) { return }
   let_go()
-  @grip = Grip { pointer, start: at, at, before: @attempt }
+  @grip = Grip { pointer, is_finger, start: at, at, before: @attempt }
+}
+
+// Another finger has landed. Unless the first has already changed wire, the two may be a pinch.
+pub fn add_finger() {
+  if @grip is some(grip) and grip.is_finger and not grip.has_changed_wire { let_go() }
 }
 
 pub fn drag(pointer: Int, at: Spot) {
   held = @grip else return
   if held.pointer != pointer or (held.peg is none and not at.is_a_drag_from(held.start)) { return }
   var peg = held.peg else held.start.nearest_peg(@puzzle.size())
+  var has_changed_wire = held.has_changed_wire
   while at.step_from(peg, @puzzle.size()) is some(strand) {
     @attempt.change(@puzzle, it => it.pull(strand))
     peg = strand.to()
+    if @attempt != held.before { has_changed_wire = true }
 
     // The drag ends here, so that a hand that overshoots can't spoil the finished circuit.
     if @sketch.solves(@puzzle) { return let_go() }
   }
 
-  @grip = Grip { ..held, at, peg }
+  @grip = Grip { ..held, at, peg, has_changed_wire }
 }
 
 pub fn release(pointer: Int) {

@@ -33,7 +33,7 @@ svg {
   width: 100%;
   border-radius: 20px;
   user-select: none;
-  touch-action: none;
+  touch-action: pinch-zoom;
   cursor: crosshair;
 }
 
