@@ -1,0 +1,57 @@
+// Where the board and its tools are, in windows of different shapes.
+import test_tabs { BrowserTab, css, open_blank_tab }
+import ./player { draw }
+
+with test_tabs
+
+fn open_at(name: Str, width: Int, height: Int) -> BrowserTab {
+  tab = open_blank_tab()
+  tab.resize(width, height)
+  tab.visit("/?puzzle={name}")
+  tab.set_frame_rate(5)
+  tab
+}
+
+// Scrolls until the board is in the middle of the window's height.
+fn scroll_to_board(tab: BrowserTab, height: Int) {
+  tab.hover(css("#board"))
+  board = tab.bounding_box(css("#board"))
+  tab.scroll_by(css("#board"), 0.0, board.y - (F64(height) - board.height) / 2.0)
+}
+
+fn expect_all_in_view(tab: BrowserTab, width: Int, height: Int) {
+  boxes = tab.bounding_boxes(css("#board, .tools button, .tools label, #hint"))
+  for i, box in boxes {
+    expect box.x >= 0.0 and box.x + box.width <= F64(width)
+    expect box.y >= 0.0 and box.y + box.height <= F64(height)
+    expect not boxes[..i].any(other => other.overlaps(box))
+  }
+
+  expect tab.bounding_box(css("#board")).width >= 300.0
+  expect not tab.overflows_horizontally(css("html"))
+}
+
+test "a phone that's held sideways shows the whole board with its tools" {
+  set_time_limit(120s)
+  (width, height) = each((844, 390), (932, 430), (667, 375))
+  tab = open_at("turbine-3", width, height)
+  scroll_to_board(tab, height)
+  expect_all_in_view(tab, width, height)
+  tab.press("t")
+  expect tab.is_visible("Drop")
+  expect_all_in_view(tab, width, height)
+}
+
+test "Lesson 1 can be solved on a phone that's held sideways" {
+  tab = open_at("lesson-1", 844, 390)
+  scroll_to_board(tab, 390)
+  draw(tab, 1, 0, "ESESSWWNWNN")
+  expect tab.is_visible("It's alive!")
+}
+
+test "an upright phone and a laptop have their tools under the board" {
+  (width, height, across) = each((390, 800, 343.0), (1280, 720, 504.0))
+  tab = open_at("turbine-3", width, height)
+  board = tab.bounding_box(css("#board"))
+  expect board.width == across and tab.bounding_box(css(".tools")).y > board.y + board.height
+}
