@@ -1,4 +1,5 @@
 // Where the board and its tools are, in windows of different shapes.
+import random
 import test_tabs { BrowserTab, css, open_blank_tab }
 import ./player { draw }
 
@@ -54,4 +55,24 @@ test "an upright phone and a laptop have their tools under the board" {
   tab = open_at("turbine-3", width, height)
   board = tab.bounding_box(css("#board"))
   expect board.width == across and tab.bounding_box(css(".tools")).y > board.y + board.height
+}
+
+// The smallest is an early iPhone's, and the narrow layout ends at 896 px.
+test "on any phone that's held sideways, they stay in view as messages and a trial come and go" {
+  set_time_limit(120s)
+  name = each("lesson-2", "turbine-1234")
+  var rng = random.new(name.size)
+  sizes: List<(Int, Int)> = [(568, 320), (895, 414), (896, 414), (1000, 480), (1000, 320)]
+    + List.filled_by(6, _ => (rng.between(568, 1000), rng.between(320, 480)))
+  tab = open_at(name, 1280, 800)
+  draw(tab, 1, 1, "ESWN")
+  expect tab.count(css(".has-fault")) == 1
+  for (width, height) in sizes {
+    tab.resize(width, height)
+    scroll_to_board(tab, height)
+    for key in ["t", "h", "d", "escape"] {
+      tab.press(key)
+      expect_all_in_view(tab, width, height)
+    }
+  }
 }
