@@ -85,6 +85,10 @@ The board never moves under the player's hand when a message or a control comes 
 waits for the next key however long that takes, unless the player picks another cell or changes the
 board.
 
+On a phone that's held sideways, the tools, Hint and the status are beside the board, and the rules are
+below. The board is at least 300 px across, and one scroll brings it into view with every tool. That
+layout is for windows from 544 to 1,023 px wide and at most 480 px tall.
+
 ### Fingers
 
 - A pinch never changes the player's work. If a second finger lands before the first has changed any

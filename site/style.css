@@ -67,3 +67,28 @@ main {
   main { grid-template: "about" "bench" "notes" / minmax(0, 1fr); gap: 1rem; }
   .bench, .about { gap: 0.9rem; }
 }
+
+/* A phone that's held sideways has the tools beside the board. tools.css has the same query. */
+@media (34rem <= width < 64rem) and (height <= 30rem) {
+  .page {
+    /* Unlike dvh, svh stays the same as the browser's bars slide away. */
+    --board-width: max(18.75rem, min(100svh - 2.5rem, 100vw - 19rem));
+    grid-template-columns: minmax(0, calc(var(--board-width) + 27rem));
+  }
+
+  /* Hint is above the status, so that a long fault can't push it off the screen. */
+  main {
+    grid-template:
+      "about about" "board tools" "board hint" "board status" 1fr "guide guide"
+      / var(--board-width) minmax(0, 1fr);
+    align-items: start;
+    gap: 0.9rem 1.5rem;
+  }
+
+  .bench, .notes { display: contents; }
+  .frame { grid-area: board; }
+  .tools { grid-area: tools; }
+  .hint { grid-area: hint; }
+  .status-line { grid-area: status; }
+  .guide { grid-area: guide; }
+}

@@ -58,3 +58,9 @@ button { height: 2.75rem; }
 
 .maybe-switch input { margin: 0; }
 .maybe-switch.is-on { color: var(--copper); }
+
+/* Beside the board, on a phone that's held sideways, the pad takes two rows to keep its keys wide. */
+@media (34rem <= width < 64rem) and (height <= 30rem) {
+  .pad { flex-basis: 100%; grid-template-columns: repeat(4, 1fr); }
+  .wire-up { flex: 1 0 calc(100% - 7rem); }
+}

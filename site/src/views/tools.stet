@@ -1,4 +1,4 @@
-// The buttons under the board.
+// The buttons that go with the board.
 import icons { Icon }
 import ../game
 import ../rules/grid { most_laps }
