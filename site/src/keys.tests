@@ -1,5 +1,5 @@
 import test_tabs { css, open_tab, wait }
-import ./player { click_at, numbers_shown, shows_wire, write_in }
+import ./player { click_at, hold, numbers_shown, pick, read_out, shows_wire, write_in }
 import ./rules/helpers { walk }
 
 with test_tabs
@@ -96,4 +96,46 @@ test "the arrows go on working after the pad has been used" {
   write_in(tab, 0, 0, "1")
   for key in ["down", "down", "right", "0"] { tab.press(key) }
   expect numbers_shown(tab) == "1 . −1 1 1 . 1 0 −1"
+}
+
+const spark_1 = ". . . 1 . . . . . −2 −2 . −1 . . 0"
+
+test "a negative number stays negative while its digit is held" {
+  tab = open_tab("/?puzzle=spark-1")
+  pick(tab, 1, 1)
+  tab.press("-")
+  hold(tab, "1", 5)
+  expect read_out(tab) == "B2, penciled −1." and tab.count(css(".has-fault")) == 0
+  tab.click("Undo")
+  expect numbers_shown(tab) == spark_1
+  tab.press("1")
+  expect read_out(tab) == "B2, penciled 1." and tab.count(css(".has-fault")) == 1
+}
+
+test "each stage of a hint takes a fresh press, of H or of Enter on its button" {
+  tab = open_tab("/?puzzle=spark-1")
+  key = each("h", "enter")
+  if key == "enter" { tab.focus("Hint") }
+  hold(tab, key, 30)
+  expect tab.texts(css(".nudge")) == ["Look at A1, and see how high and how low it can be."]
+  expect tab.count(css(".reasons")) == 0 and numbers_shown(tab) == spark_1
+  tab.press(key)
+  expect tab.count(css(".reasons")) == 1 and numbers_shown(tab) == spark_1
+  tab.press(key)
+  expect numbers_shown(tab) == "1{spark_1[1..]}"
+}
+
+test "Undo, Redo and the plain arrows repeat, but an arrow with Shift doesn't" {
+  set_time_limit(120s)
+  tab = open_tab("/?puzzle=spark-1")
+  for x, number in ["1", "0", "0"] { write_in(tab, x, 0, number) }
+  hold(tab, "ctrl+z", 2)
+  expect numbers_shown(tab) == spark_1
+  hold(tab, "ctrl+shift+z", 2)
+  expect numbers_shown(tab) == "1 0 0{spark_1[5..]}"
+  pick(tab, 0, 0)
+  hold(tab, "right", 2)
+  expect read_out(tab) == "D1, clue 1."
+  hold(tab, "shift+down", 2)
+  expect shows_wire(tab, walk(4, 1, "W"))
 }

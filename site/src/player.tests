@@ -75,3 +75,11 @@ pub fn trace_path(tab: BrowserTab, path: [Strand]) {
   letters = path.map(strand => strand.heading.name[..1].upper_ascii()).join("")
   draw(tab, path[0].from.x, path[0].from.y, letters)
 }
+
+// Holds keys such as "ctrl+z" down, while the last of them repeats this many times.
+pub fn hold(tab: BrowserTab, chord: Str, repeats: Int) {
+  keys = chord.split('+').list()
+  for key in keys { tab.key_down(key) }
+  for _ in 0..repeats { tab.key_repeat(keys[keys.size - 1]) }
+  for key in keys.reversed() { tab.key_up(key) }
+}
