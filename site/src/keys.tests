@@ -1,3 +1,4 @@
+import random
 import test_tabs { css, open_tab, wait }
 import ./player { click_at, hold, numbers_shown, pick, read_out, shows_wire, write_in }
 import ./rules/helpers { walk }
@@ -138,4 +139,41 @@ test "Undo, Redo and the plain arrows repeat, but an arrow with Shift doesn't" {
   expect read_out(tab) == "D1, clue 1."
   hold(tab, "shift+down", 2)
   expect shows_wire(tab, walk(4, 1, "W"))
+}
+
+// The shortcuts come from the game's own list, so one that's added later is held here too.
+test "a held key does what one press does, unless it's Undo, Redo or a plain arrow" {
+  set_time_limit(120s)
+  var rng = random.new(each(1..=3))
+  board = css("#board")
+  var steps = commands.map(command => (board, command.keys.replace("mod", "ctrl")))
+  arrows = ["right", "down", "left", "up"]
+  for arrow in arrows { steps.push((board, "shift+{arrow}")) }
+  for digit in 1..=3 { steps.push((board, "- {digit}")) }
+  for button in [css("#hint"), css("#trial"), "Pencil 1", "Maybe", "Undo", "Redo"] {
+    steps += [(button, "enter"), (button, "space")]
+  }
+
+  // The plain arrows come last, so that the other keys have a blank cell to work on.
+  rng.shuffle(edit steps)
+  for arrow in arrows { steps.push((board, arrow)) }
+  held = open_tab("/?puzzle=spark-1", browser: "held")
+  pressed = open_tab("/?puzzle=spark-1", browser: "pressed")
+  for key in ["right", "right", "down", "1", "2", "3"] {
+    for tab in [held, pressed] { tab.press_in(board, key) }
+  }
+
+  for (target, chords) in steps {
+    if target != board and held.is_disabled(target) { continue }
+    for tab in [held, pressed] { tab.focus(target) }
+    for chord in chords.words() {
+      goes_on = chord is "ctrl+z" | "ctrl+shift+z" | "up" | "right" | "down" | "left"
+      hold(held, chord, 1)
+      pressed.press(chord)
+      if goes_on { pressed.press(chord) }
+    }
+
+    expect held.screen() == pressed.screen()
+    expect held.stored(:local, "copper-wire") == pressed.stored(:local, "copper-wire")
+  }
 }
