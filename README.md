@@ -85,6 +85,9 @@ The board never moves under the player's hand when a message or a control comes 
 waits for the next key however long that takes, unless the player picks another cell or changes the
 board.
 
+Holding one of the game's keys does just what one press does, so each stage of a hint takes a fresh
+press. Only the keys for Undo and Redo, and the plain arrows that pick a cell, go on repeating.
+
 On a phone that's held sideways, the tools, Hint and the status are beside the board, and the rules are
 below. The board is at least 300 px across, and one scroll brings it into view with every tool. That
 layout is for windows from 544 to 1,023 px wide and at most 480 px tall.
@@ -100,8 +103,7 @@ layout is for windows from 544 to 1,023 px wide and at most 480 px tall.
 
 ### Maybes
 
-- The switch comes with the number pad, and is off whenever a puzzle opens. A key that's held down
-  flips it, or a maybe, just once.
+- The switch comes with the number pad, and is off whenever a puzzle opens.
 - Maybes are drawn small, lowest first, and read out as "B1, maybe −1, 0 or 1." They're hidden while a
   hint tries a number on in their cell, or crosses it out.
 - A cell has a penciled number or maybes, never both. Writing either replaces the other, and Rub out
@@ -240,6 +242,8 @@ eleven functions that the claims use, such as the one that finds a strand's far 
 - That a save survives JSON, that one from before maybes and trials still opens, and what's kept of a
   damaged one.
 - The rule for fingers. Up to three land, slide and lift at random, on an emulated touch screen.
+- That a held key does what one press does. Each shortcut and arrow is held in one tab, and pressed in
+  another.
 - Everything on the page: what a drag, a click or a key does, what's drawn, the magnets' speeds,
   undo, addresses, a bad link's notice and saving. What a screen reader is given is tested as text,
   but not with a reader.

@@ -62,11 +62,12 @@ task forget_minus {
 pub fn run_shortcut(event: KeyEvent) {
   // Shift by itself doesn't count as a key, since some keyboards need it for a digit.
   if shortcuts.keys_of(event) is none { return }
-  is_negative = replace(edit @last_key_was_minus, false)
-  action = @listener.press(event, commands) else return
+  pressed = @listener.press(event, commands)
 
-  // A key that's held down would flip these back and forth.
-  if event.repeat and (action is :maybe or (action is :digit(_) and game.writes_maybes)) { return }
+  // Any other key acts once, however long it's held.
+  if event.repeat and pressed is not some(:undo | :redo) { return }
+  is_negative = replace(edit @last_key_was_minus, false)
+  action = pressed else return
   match action {
     :digit(digit) => game.pencil(if is_negative { -digit } else { digit })
     :minus => @last_key_was_minus = true
@@ -95,5 +96,9 @@ pub fn steer(event: KeyEvent) {
   }
 
   event.prevent_default()
-  if event.shift { game.cycle_side(heading) } else { game.move_selection(heading) }
+  if not event.shift {
+    game.move_selection(heading)
+  } else if not event.repeat {
+    game.cycle_side(heading)
+  }
 }
