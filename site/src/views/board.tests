@@ -1,5 +1,5 @@
 import json
-import test_tabs { css, open_blank_tab, open_tab, wait }
+import test_tabs { BrowserTab, css, open_blank_tab, open_tab, wait }
 import ../catalog { Entry }
 import ../player { click_at, draw, point, trace_path, write_in }
 import ../progress { Progress }
@@ -105,6 +105,44 @@ test "the board stays where it is when W takes a fault and a hint away" {
   tab.press("w")
   wait(200ms)
   expect tab.bounding_box(css(".notes")).height < notes.height
+  expect tab.bounding_box(css("#board")) == board
+}
+
+fn scroll_to_end(tab: BrowserTab) { tab.scroll_by(css(".guide"), 0.0, 2000.0) }
+
+test "the board stays where it is when Escape closes a hint, or H follows it" {
+  set_time_limit(120s)
+  (name, width, height, key) = each(
+    ("lesson-7", 1280, 800, "escape"),
+    ("lesson-7", 390, 800, "escape"),
+    ("turbine-3", 1280, 720, "h"),
+  )
+
+  tab = open_tab("/?puzzle={name}")
+  tab.resize(width, height)
+  tab.set_frame_rate(5)
+  for _ in 0..2 { tab.press("h") }
+  scroll_to_end(tab)
+  board = tab.bounding_box(css("#board"))
+  tab.press(key)
+  wait(200ms)
+  expect tab.count(css(".nudge")) == 0
+  expect tab.count(css(".penciled")) == if key == "h" { 1 } else { 0 }
+  expect tab.bounding_box(css("#board")) == board
+}
+
+test "the board stays where it is when a key rubs out or replaces a number that's a fault" {
+  set_time_limit(120s)
+  tab = open_tab("/?puzzle=lesson-7")
+  tab.resize(1366, 650)
+  tab.set_frame_rate(5)
+  write_in(tab, 1, 0, "3")
+  expect tab.count(css(".has-fault")) == 1
+  scroll_to_end(tab)
+  board = tab.bounding_box(css("#board"))
+  tab.press(each("backspace", "0"))
+  wait(200ms)
+  expect tab.count(css(".has-fault")) == 0
   expect tab.bounding_box(css("#board")) == board
 }
 
