@@ -1,6 +1,7 @@
 import json
 import test_tabs { BrowserTab, css, open_blank_tab, open_tab, wait }
 import ../catalog { Entry }
+import ../keys
 import ../player { click_at, draw, point, trace_path, write_in }
 import ../progress { Progress }
 import ../rules/attempt { Attempt }
@@ -144,6 +145,86 @@ test "the board stays where it is when a key rubs out or replaces a number that'
   wait(200ms)
   expect tab.count(css(".has-fault")) == 0
   expect tab.bounding_box(css("#board")) == board
+}
+
+// Lesson 7 with B1 picked, a trial open and a hint explained. With a 3 there, it has a fault too.
+fn bring_messages(tab: BrowserTab, has_fault: Bool) {
+  tab.store(:local, "copper-wire", none)
+  tab.reload()
+  tab.set_frame_rate(5)
+  tab.focus(css("#board"))
+  for key in "right right t {if has_fault { "3" } else { "h" }} h".words() { tab.press(key) }
+}
+
+fn expect_board_stays(tab: BrowserTab, key: Str) {
+  scroll_to_end(tab)
+  board = tab.bounding_box(css("#board"))
+  tab.press(key)
+  wait(200ms)
+  expect (key, tab.bounding_box(css("#board"))) == (key, board)
+}
+
+// The shortcuts come from the game's own list, so one that's added later is pressed here too.
+test "no key of the game moves the board, whatever messages it brings or takes away" {
+  set_time_limit(120s)
+  (width, height) = each((1366, 650), (390, 664), (844, 390))
+  has_fault = each(false, true)
+  tab = open_tab("/?puzzle=lesson-7")
+  tab.resize(width, height)
+  shortcuts = keys.listed.map(command => command.keys.replace("mod", "ctrl"))
+  for key in shortcuts + ["0", "delete", "shift+down"] {
+    if tab.count(css(".nudge")) == 0 or tab.count(css(".has-fault")) != Int(has_fault) {
+      bring_messages(tab, has_fault)
+    }
+
+    // A press at the page's top gives up any room that the last key kept.
+    tab.click(css("h1"))
+    tab.focus(css("#board"))
+    expect_board_stays(tab, key)
+  }
+
+  for key in ["h", "h", "3"] { expect_board_stays(tab, key) }
+}
+
+test "the board stays where it is when a key takes away the control that has the focus" {
+  set_time_limit(120s)
+  (width, height) = each((1366, 650), (390, 400), (844, 390))
+  tab = open_tab("/?puzzle=lesson-7")
+  tab.resize(width, height)
+  steps: List<(Text, Text)> = [
+    ("Close the hint", "enter"),
+    ("Close the hint", "escape"),
+    (css(".reasons [aria-pressed=true]"), "h"),
+    ("Drop", "space"),
+    ("Drop", "k"),
+    ("Start over", "enter"),
+    ("Undo", "enter"),
+  ]
+  for (control, key) in steps {
+    bring_messages(tab, false)
+    tab.focus(control)
+    expect_board_stays(tab, key)
+  }
+}
+
+test "keys that scroll the page still do, after one has taken a message away" {
+  set_time_limit(120s)
+  tab = open_tab("/?puzzle=lesson-7")
+  tab.resize(390, 664)
+  top = tab.bounding_box(css("#board")).y
+  for key in ["h", "h"] { tab.press(key) }
+  expect_board_stays(tab, "escape")
+  for key in ["up", "pageup", "home", "down", "pagedown", "home", "space", "home", "end"] {
+    before = tab.bounding_box(css("#board")).y
+    tab.press(key)
+    wait(1s)
+    after = tab.bounding_box(css("#board")).y
+    expect if key is "up" | "pageup" | "home" {
+      after > before or after == top
+    } else {
+      after < before
+    }
+  }
 }
 
 test "a solved board reads out a cell's number, and not the wrong one that was penciled there" {
