@@ -81,9 +81,9 @@ open. If a solved mark or one puzzle's work can't be read at all, only that is l
 be read at all starts afresh with no message, and its text is kept in the browser as
 `copper-wire.unread`.
 
-The board never moves under the player's hand when a message or a control comes or goes. A typed minus
-waits for the next key however long that takes, unless the player picks another cell or changes the
-board.
+The board never moves when a message or a control comes or goes, whether by mouse, finger or key. A
+typed minus waits for the next key however long that takes, unless the player picks another cell or
+changes the board.
 
 Holding one of the game's keys does just what one press does, so each stage of a hint takes a fresh
 press. Only the keys for Undo and Redo, and the plain arrows that pick a cell, go on repeating.
@@ -244,6 +244,8 @@ eleven functions that the claims use, such as the one that finds a strand's far 
 - The rule for fingers. Up to three land, slide and lift at random, on an emulated touch screen.
 - That a held key does what one press does. Each shortcut and arrow is held in one tab, and pressed in
   another.
+- That the board stays put, and fits a phone that's held sideways. Each shortcut is pressed on a page
+  that's scrolled to its end, in three windows, and the fit is measured at drawn sizes.
 - Everything on the page: what a drag, a click or a key does, what's drawn, the magnets' speeds,
   undo, addresses, a bad link's notice and saving. What a screen reader is given is tested as text,
   but not with a reader.

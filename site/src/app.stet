@@ -1,4 +1,4 @@
-import page
+import browser
 import site
 import widgets/tooltips
 import ./fingers
@@ -29,11 +29,7 @@ view Page() {
       if fingers.is_extra(event) { game.add_finger() }
     }
     on.keydown={
-      // A key counts as a press if it may wire up the board, end a trial, or bring one back by Undo
-      // or Redo.
-      if game.can_wire_up or game.attempt.is_in_trial() or event.ctrl or event.meta {
-        @scrolled_at_press = distance_scrolled()
-      }
+      @scrolled_at_press = distance_scrolled()
       keys.run_shortcut(event)
     }
   >
@@ -61,7 +57,5 @@ view Page() {
   </div>
 }
 
-fn distance_scrolled() -> F64 {
-  top = page.rect(".page")?.y else panic("the page is drawn")
-  max(-top, 0.0)
-}
+// It's never negative, though Safari says so while the page is pulled down past its top.
+fn distance_scrolled() -> F64 { max(window.scroll_y, 0.0) }

@@ -1,4 +1,5 @@
 // A hint, as a card beside the board and as marks on it.
+import browser
 import icons { Icon }
 import ../hints
 import ../rules/deduction { Flaw }
@@ -8,9 +9,11 @@ import ./faults { Spark, WrongEdge }
 import ./shapes
 
 pub view HintCard() {
+  var main_button: HTMLElement? = none
+
   <section class="hint" class.is-open={hints.shown is not none} aria-label="Hints">
     <div class="buttons">
-      <button id="hint" on.click={hints.advance()}>
+      <button id="hint" on.mount={@main_button = element} on.click={hints.advance()}>
         <Icon name={icons.lightbulb}/>{hints.next_stage}
       </button>
       if hints.shown is not none {
@@ -19,7 +22,9 @@ pub view HintCard() {
           aria-label="Close the hint"
           on.click={
             hints.dismiss()
-            Window.focus("hint")
+
+            // `Window.focus` would scroll to the button, and so move the board.
+            @main_button?.focus(prevent_scroll: true)
           }
         >
           <Icon name={icons.x}/>
