@@ -124,6 +124,7 @@ pub fn press(pointer: Int, at: Spot, is_finger: Bool) {
 }
 
 // Another finger has landed. Unless the first has already changed wire, the two may be a pinch.
+// This comes after the new finger's own `press`, so it also ends any grip that one has just taken.
 pub fn add_finger() {
   if @grip is some(grip) and grip.is_finger and not grip.has_changed_wire { let_go() }
 }

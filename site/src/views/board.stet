@@ -1,5 +1,4 @@
 // The board that's played on.
-import ../fingers
 import ../game
 import ../hints
 import ../pointing { Spot, Target }
@@ -34,7 +33,7 @@ pub view Board() {
       aria-label="The board. Arrow keys pick a cell, and with Shift they lay wire on its sides."
       tabindex="0"
       on.pointerdown={
-        if event.button == 0 and not event.ctrl and not fingers.is_extra(event) {
+        if event.button == 0 and not event.ctrl {
           game.press(event.id, spot_of(event), event.touch)
         }
       }
