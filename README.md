@@ -14,7 +14,7 @@ friend the same one. Your work is kept in the browser.
     stet prove
     slow/every-puzzle.sh        # sets all 39,996 puzzles again, in a few minutes
     slow/every-hint.sh          # follows the hints through every puzzle, in a few minutes
-    slow/planted-mistakes.py    # sees that the page's tests catch 30 mistakes
+    slow/planted-mistakes.py    # sees that the page's tests catch 37 mistakes
     stet release                # writes the site to site/dist
 
 It's written in Stet, whose pages are experimental. It has been tried only in Chromium.

@@ -60,7 +60,8 @@ MISTAKES = [
      "trials.tests", "reach another tab"),
     ("game.stet", "if @attempt == before", "if @attempt.sketch == before.sketch",
      "trial_model.tests", "a plain model"),
-    ("app.stet", " or event.ctrl or event.meta", "",
+    ("app.stet", "@scrolled_at_press = distance_scrolled()\n      keys",
+     "if not event.ctrl { @scrolled_at_press = distance_scrolled() }\n      keys",
      "views/board.tests", "had cleared a fault"),
     ("game.stet", "can_wire_up = @has_pad and ", "can_wire_up = ",
      "wiring.tests", "teach drawing"),
@@ -68,8 +69,24 @@ MISTAKES = [
      "wiring.tests", "under wrong numbers"),
     ("game.stet", "if @can_wire_up {", "if @has_pad {",
      "wiring.tests", "W waits"),
-    ("app.stet", "game.can_wire_up or ", "",
+    ("app.stet", "@scrolled_at_press = distance_scrolled()\n      keys",
+     'if event.key != "w" { @scrolled_at_press = distance_scrolled() }\n      keys',
      "views/board.tests", "when W takes"),
+    ("../style.css", "overflow-anchor: none", "overflow-anchor: auto",
+     "views/board.tests", "no key of the game"),
+    ("views/tools.stet", "prevent_scroll: true", "prevent_scroll: false",
+     "views/board.tests", "has the focus"),
+    ("app.stet", "if fingers.is_extra(event)", "if fingers.is_extra(event) and event.client_y > 283.0",
+     "fingers.tests", "whatever follows"),
+    ("game.stet", "if @attempt != held.before { has_changed_wire = true }", "has_changed_wire = true",
+     "fingers.tests", "whatever follows"),
+    ("game.stet", "..held, at, peg, has_changed_wire }",
+     "..held, at, peg, has_changed_wire: has_changed_wire and @attempt != held.before }",
+     "fingers.tests", "once a finger"),
+    ("game.stet", "grip.is_finger and ", "",
+     "fingers.tests", "the mouse"),
+    ("keys.stet", "some(:undo | :redo)", "some(:undo | :redo | :maybe)",
+     "keys.tests", "a held key"),
 ]
 
 

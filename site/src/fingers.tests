@@ -1,7 +1,7 @@
 // What one finger or several do to the board, on a phone.
 import random { Rng }
 import test_tabs { BrowserTab, css, open_blank_tab }
-import ./player { read_out, shows_wire }
+import ./player { point, read_out, shows_wire }
 import ./rules/helpers { walk }
 import ./rules/setter
 
@@ -173,4 +173,16 @@ test "two fingers that land together zoom in and out, wherever they land" {
   expect board_width(tab) < zoomed
   lift(tab, [1, 2])
   expect shows_wire(tab, []) and tab.is_disabled("Undo")
+}
+
+test "two fingers don't call off a drag of the mouse" {
+  tab = open_on_phone("turbine-3")
+  point(tab, 1.0, 3.0)
+  tab.pointer_down()
+  land(tab, 1, 4.5, 4.5)
+  land(tab, 2, 5.5, 5.5)
+  lift(tab, [1, 2])
+  point(tab, 2.0, 3.0)
+  tab.pointer_up()
+  expect shows_wire(tab, walk(1, 3, "E"))
 }
