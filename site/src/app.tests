@@ -79,6 +79,14 @@ test "the picker shows seven numbers at a time, as far as its shelf goes" {
   expect tab.texts(css(".picker a")) == ["1", "2", "3", "4", "5", "6", "7"]
 }
 
+test "Earlier puzzles opens the last one in the row before, and the first row has no such link" {
+  tab = open_tab("/?puzzle=coil-10")
+  tab.click("Earlier puzzles")
+  expect tab.texts(css("h2")) == ["5 × 5 Coil no. 7"]
+  expect tab.texts(css(".picker a")) == ["1", "2", "3", "4", "5", "6", "7", ""]
+  expect tab.is_visible("Later puzzles") and not tab.is_visible("Earlier puzzles")
+}
+
 test "the example shows a figure of eight, and the controls open and close" {
   tab = open_tab("/?puzzle=lesson-2")
   expect tab.texts(css("#example .cell")) == ["1", "0", "0", "−1"]

@@ -1,5 +1,5 @@
 import test_tabs { css, open_tab }
-import ./player { begin_drag, click_at, draw, numbers_shown, point, shows_wire, write_in }
+import ./player { begin_drag, click_at, draw, numbers_shown, pick, point, shows_wire, write_in }
 import ./rules/helpers { walk }
 
 with test_tabs
@@ -165,5 +165,25 @@ test "a click with Ctrl, which asks for a menu, lays nothing" {
   tab.key_up("ctrl")
   expect shows_wire(tab, [])
   click_at(tab, 2.0, 1.5)
+  expect shows_wire(tab, walk(2, 1, "S"))
+}
+
+test "a click with the right button lays nothing and picks nothing" {
+  tab = open_tab("/?puzzle=lesson-4")
+  for (x, y) in [(2.0, 1.5), (0.5, 0.5)] {
+    point(tab, x, y)
+    tab.right_click(css("#board"))
+    expect shows_wire(tab, []) and tab.count(css(".selected")) == 0 and tab.is_disabled("Undo")
+  }
+}
+
+test "a click on an edge leaves the cell picked, and one on a peg unpicks it and changes no wire" {
+  tab = open_tab("/?puzzle=lesson-4")
+  pick(tab, 1, 0)
+  click_at(tab, 2.0, 1.5)
+  expect shows_wire(tab, walk(2, 1, "S")) and tab.is_enabled("Pencil 1")
+  expect tab.count(css("[transform='translate(150 50)'] > .selected")) == 1
+  click_at(tab, 2.0, 2.0)
+  expect tab.count(css(".selected")) == 0 and tab.count(css(".pad button:disabled")) == 8
   expect shows_wire(tab, walk(2, 1, "S"))
 }

@@ -37,6 +37,17 @@ test "a minus is forgotten once the pad has been used, or another cell is clicke
   expect numbers_shown(tab) == "1 3 −1 1 1 . 1 . −1"
 }
 
+test "T uses up a minus, and a digit over 3 does nothing" {
+  tab = open_tab("/?puzzle=lesson-4")
+  pick(tab, 0, 0)
+  for key in ["-", "t", "1"] { tab.press(key) }
+  expect tab.is_visible("A trial is open.")
+  expect read_out(tab).starts_with("A1, penciled 1, on trial.")
+  before = (tab.screen(), tab.stored(:local, "copper-wire"))
+  tab.press("4")
+  expect (tab.screen(), tab.stored(:local, "copper-wire")) == before
+}
+
 type Key = minus | digit(Digit) | shift | left | right | backspace | escape
 type Digit = Int where 0 <= it <= 3
 

@@ -1,5 +1,5 @@
-import test_tabs { css, open_blank_tab, open_tab }
-import ./player { begin_drag, draw, numbers_shown, shows_wire, write_in }
+import test_tabs { css, open_blank_tab, open_tab, role }
+import ./player { begin_drag, click_at, draw, numbers_shown, shows_wire, write_in }
 import ./rules/helpers { walk }
 
 with test_tabs
@@ -129,6 +129,19 @@ test "a damaged or repeated solved mark costs no other mark, and no work" {
   )
   tab.visit("/?puzzle=lesson-2")
   expect shows_wire(tab, walk(1, 0, "E")) and tab.texts(css(".picker .is-solved")) == ["1"]
+}
+
+test "a save that's cut short starts afresh with no notice, and the next move puts its text aside" {
+  cut_short = `{"solved":["lesson-1"`
+  tab = open_blank_tab()
+  tab.store(:local, "copper-wire", cut_short)
+  tab.visit("/")
+  expect tab.texts(css("h2")) == ["Lesson 1 One lap"]
+  expect tab.count(css(".is-solved")) == 0 and tab.count(role(:alert)) == 0
+  click_at(tab, 1.5, 0.0)
+  expect tab.stored(:local, "copper-wire.unread") == cut_short
+  tab.reload()
+  expect shows_wire(tab, walk(1, 0, "E"))
 }
 
 test "play goes on when nothing can be saved" {

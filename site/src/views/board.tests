@@ -2,9 +2,10 @@ import json
 import test_tabs { BrowserTab, css, open_blank_tab, open_tab, wait }
 import ../catalog { Entry }
 import ../keys
-import ../player { click_at, draw, point, trace_path, write_in }
+import ../player { click_at, draw, has_mark, point, trace_path, write_in }
 import ../progress { Progress }
 import ../rules/attempt { Attempt }
+import ../rules/helpers { walk }
 import ../rules/setter { Level }
 import ../rules/sketch { Sketch }
 
@@ -285,5 +286,15 @@ test "numbers are said to be missing just while a board is unsolved, and that ne
     expect tab.is_visible("It's alive!") == is_solved
     expect tab.screen().contains("missing") == not is_solved
     expect tab.bounding_box(css("#board")) == board
+  }
+}
+
+test "the edge under the mouse is lit, until the mouse moves to a cell or off the board" {
+  tab = open_tab("/")
+  for leaves_board in [false, true] {
+    point(tab, 2.0, 1.5)
+    expect tab.count(css(".hovered")) == 1 and has_mark(tab, ".hovered", walk(2, 1, "S")[0])
+    if leaves_board { tab.hover(css("h1")) } else { point(tab, 1.5, 1.5) }
+    expect tab.count(css(".hovered")) == 0
   }
 }

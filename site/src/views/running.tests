@@ -8,12 +8,12 @@ fn angle_of(tab: BrowserTab, cell: Str) -> F64 {
   transform.replace("rotate(", "").replace(")", "").to_float() else panic("no angle in {transform}")
 }
 
-// How many degrees each magnet turns in the next ten seconds, to the nearest hundred.
+// How many degrees each magnet turns in a second, once it's up to speed.
 fn speeds(tab: BrowserTab, cells: [Str]) -> List<F64> {
   wait(2s)
   before = cells.map(cell => angle_of(tab, cell))
   wait(10s)
-  List.filled_by(cells.size, i => ((angle_of(tab, cells[i]) - before[i]) / 100.0).round() * 100.0)
+  List.filled_by(cells.size, i => ((angle_of(tab, cells[i]) - before[i]) / 10.0).round())
 }
 
 test "the magnets appear when the circuit closes, and spin at their cells' numbers" {
@@ -23,7 +23,7 @@ test "the magnets appear when the circuit closes, and spin at their cells' numbe
   expect tab.count(css("#board .magnet")) == 0
   draw(tab, 0, 1, "N")
   expect tab.texts(css("#board .dial")) == ["1", "1", "0", "1", "2", "1", "1", "1", "1"]
-  expect speeds(tab, ["A1", "B2", "C1"]) == [1200.0, 2400.0, 0.0]
+  expect speeds(tab, ["A1", "B2", "C1"]) == [120.0, 240.0, 0.0]
   expect tab.has_text(css(".status-line"), "One wire, 16 edges long, with 1 crossing.")
   tab.click("On to Lesson 4")
   expect tab.count(css("#board .magnet")) == 0
@@ -35,6 +35,15 @@ test "a negative magnet spins backward, whatever was penciled" {
   write_in(tab, 0, 0, "−3")
   draw(tab, 1, 0, "SEENWSSSENWWSWNNN")
   expect tab.texts(css("#board .dial")) == ["1", "0", "−1", "1", "1", "0", "1", "0", "−1"]
-  expect speeds(tab, ["A1", "C3"]) == [1200.0, -1200.0]
+  expect speeds(tab, ["A1", "C3"]) == [120.0, -120.0]
   expect tab.has_text(css(".status-line"), "with 2 crossings.")
+}
+
+test "the magnets turn slowly if the browser is set to reduce motion" {
+  set_time_limit(120s)
+  tab = open_tab("/?puzzle=lesson-3")
+  tab.set_frame_rate(5)
+  tab.set_reduced_motion(true)
+  draw(tab, 1, 0, "ESSWNEESSWWWNNN")
+  expect speeds(tab, ["A1", "B2", "C1"]) == [15.0, 30.0, 0.0]
 }

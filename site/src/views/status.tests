@@ -1,7 +1,8 @@
 import test_tabs { css, open_tab }
-import ../player { begin_drag, draw, has_mark, write_in }
+import ../catalog { Entry }
+import ../player { begin_drag, draw, has_mark, trace_path, write_in }
 import ../rules/helpers { walk }
-import ../rules/setter
+import ../rules/setter { Level }
 
 with test_tabs
 
@@ -104,4 +105,15 @@ test "a cliff names its edge" {
   expect tab.texts(css(".status-line")) == [
     "The numbers differ by more than one across the edge between B1 and C1, marked in red. An edge carries only one strand.",
   ]
+}
+
+test "a level's last puzzle leads on to the next level, and the very last to Lesson 1" {
+  set_time_limit(120s)
+  (level, link, next) =
+    each((Level.spark, "On to Coil no. 1", "coil-1"), (Level.turbine, "On to Lesson 1", "lesson-1"))
+  last = Entry { shelf: :level(level), number: 9999 }
+  tab = open_tab("/?puzzle={last.name()}")
+  trace_path(tab, last.puzzle().answer.path)
+  tab.click(link)
+  expect tab.address() == "/?puzzle={next}"
 }
