@@ -1,6 +1,6 @@
 import random { Rng }
 import test_tabs { css, open_blank_tab, open_tab, role }
-import ./player { draw, has_mark, numbers_shown, shows_wire }
+import ./player { draw, expect_in_window, has_mark, numbers_shown, open_puzzle, shows_wire }
 import ./rules/grid { Strand }
 import ./rules/helpers { walk }
 
@@ -119,14 +119,10 @@ test "a link with capitals opens its puzzle, and neither it nor a bare address b
 }
 
 test "a link that names no puzzle says so, where a phone shows it without scrolling" {
-  tab = open_blank_tab()
-  tab.resize(390, 800)
-  tab.visit("/?puzzle={each("spark-10000", "lesson-8", "dynamo-12.")}")
+  tab = open_puzzle(each("spark-10000", "lesson-8", "dynamo-12."), 390, 800)
   expect tab.texts(css("h2")) == ["Lesson 1 One lap"]
   expect tab.texts(role(:alert)) == ["That link names no puzzle, so here is Lesson 1."]
-  box = tab.bounding_box(role(:alert))
-  expect box.x >= 0.0 and box.x + box.width <= 390.0
-  expect box.y >= 0.0 and box.y + box.height <= 800.0
+  expect_in_window(tab, role(:alert), 390, 800)
 }
 
 test "a bad link opens the last puzzle, and its notice stays until another opens or a reload" {

@@ -1,20 +1,11 @@
 // What one finger or several do to the board, on a phone.
 import random { Rng }
-import test_tabs { BrowserTab, css, open_blank_tab }
-import ./player { point, read_out, shows_wire }
+import test_tabs { BrowserTab, css }
+import ./player { open_puzzle, point, read_out, shows_wire }
 import ./rules/helpers { walk }
 import ./rules/setter
 
 with test_tabs
-
-fn open_on_phone(name: Str) -> BrowserTab {
-  tab = open_blank_tab()
-  tab.add_touch_screen()
-  tab.resize(390, 800)
-  tab.visit("/?puzzle={name}")
-  tab.set_frame_rate(5)
-  tab
-}
 
 // These take a place that's measured in cells.
 fn land(tab: BrowserTab, finger: Int, x: F64, y: F64) {
@@ -33,7 +24,7 @@ fn board_width(tab: BrowserTab) -> F64 { tab.bounding_box(css("#board")).width }
 
 test "a pinch zooms the page in, and leaves the wire alone" {
   set_time_limit(120s)
-  tab = open_on_phone("turbine-3")
+  tab = open_puzzle("turbine-3", 390, 800, has_touch: true)
   land(tab, 1, 1.0, 3.0)
   slide(tab, 1, 4.0, 3.0)
   lift(tab, [1])
@@ -52,7 +43,7 @@ test "a pinch zooms the page in, and leaves the wire alone" {
 
 test "a second finger calls off a tap, but not a drag that has laid wire" {
   set_time_limit(120s)
-  tab = open_on_phone("turbine-3")
+  tab = open_puzzle("turbine-3", 390, 800, has_touch: true)
   land(tab, 1, 1.5, 3.0)
   land(tab, 2, 4.5, 4.5)
   lift(tab, [2, 1])
@@ -98,7 +89,7 @@ fn land_or_lift(tab: BrowserTab, finger: Int, edit down: List<Int>, edit rng: Rn
 test "whatever follows a second finger that came before any wire changed, the work stays as it was" {
   set_time_limit(120s)
   var rng = random.new(each(1..=4))
-  tab = open_on_phone("turbine-3")
+  tab = open_puzzle("turbine-3", 390, 800, has_touch: true)
   battery = setter.set_puzzle(:turbine, 3).clues.battery
   land(tab, 1, 0.5, 0.5)
   lift(tab, [1])
@@ -135,7 +126,7 @@ test "whatever follows a second finger that came before any wire changed, the wo
 test "once a finger has changed wire, the wire follows it whatever other fingers do" {
   set_time_limit(120s)
   var rng = random.new(each(1..=2))
-  tab = open_on_phone("turbine-3")
+  tab = open_puzzle("turbine-3", 390, 800, has_touch: true)
   width = board_width(tab)
 
   // The first strand may be taken up again, or laid by a move too short for the browser to notice.
@@ -161,7 +152,7 @@ test "once a finger has changed wire, the wire follows it whatever other fingers
 
 test "two fingers that land together zoom in and out, wherever they land" {
   set_time_limit(120s)
-  tab = open_on_phone("turbine-3")
+  tab = open_puzzle("turbine-3", 390, 800, has_touch: true)
   width = board_width(tab)
   (first, second) = each(("#board", "#board"), ("#board", ".about"), (".about", "#board"))
   tab.finger_down(css(first), 100.0, 100.0, finger: 1)
@@ -176,7 +167,7 @@ test "two fingers that land together zoom in and out, wherever they land" {
 }
 
 test "two fingers don't call off a drag of the mouse" {
-  tab = open_on_phone("turbine-3")
+  tab = open_puzzle("turbine-3", 390, 800, has_touch: true)
   point(tab, 1.0, 3.0)
   tab.pointer_down()
   land(tab, 1, 4.5, 4.5)

@@ -1,17 +1,9 @@
 // Where the board and its tools are, in windows of different shapes.
 import random
-import test_tabs { BrowserTab, css, open_blank_tab }
-import ./player { draw }
+import test_tabs { BrowserTab, css }
+import ./player { draw, expect_in_window, open_puzzle }
 
 with test_tabs
-
-fn open_at(name: Str, width: Int, height: Int) -> BrowserTab {
-  tab = open_blank_tab()
-  tab.resize(width, height)
-  tab.visit("/?puzzle={name}")
-  tab.set_frame_rate(5)
-  tab
-}
 
 // Scrolls until the board is in the middle of the window's height.
 fn scroll_to_board(tab: BrowserTab, height: Int) {
@@ -21,13 +13,10 @@ fn scroll_to_board(tab: BrowserTab, height: Int) {
 }
 
 fn expect_all_in_view(tab: BrowserTab, width: Int, height: Int) {
-  boxes = tab.bounding_boxes(css("#board, .tools button, .tools label, #hint"))
-  for i, box in boxes {
-    expect box.x >= 0.0 and box.x + box.width <= F64(width)
-    expect box.y >= 0.0 and box.y + box.height <= F64(height)
-    expect not boxes[..i].any(other => other.overlaps(box))
-  }
-
+  parts = css("#board, .tools button, .tools label, #hint")
+  expect_in_window(tab, parts, width, height)
+  boxes = tab.bounding_boxes(parts)
+  for i, box in boxes { expect not boxes[..i].any(other => other.overlaps(box)) }
   expect tab.bounding_box(css("#board")).width >= 300.0
   expect not tab.overflows_horizontally(css("html"))
 }
@@ -35,7 +24,7 @@ fn expect_all_in_view(tab: BrowserTab, width: Int, height: Int) {
 test "a phone that's held sideways shows the whole board with its tools" {
   set_time_limit(120s)
   (width, height) = each((844, 390), (932, 430), (667, 375))
-  tab = open_at("turbine-3", width, height)
+  tab = open_puzzle("turbine-3", width, height)
   scroll_to_board(tab, height)
   expect_all_in_view(tab, width, height)
   tab.press("t")
@@ -44,7 +33,7 @@ test "a phone that's held sideways shows the whole board with its tools" {
 }
 
 test "Lesson 1 can be solved on a phone that's held sideways" {
-  tab = open_at("lesson-1", 844, 390)
+  tab = open_puzzle("lesson-1", 844, 390)
   scroll_to_board(tab, 390)
   draw(tab, 1, 0, "ESESSWWNWNN")
   expect tab.is_visible("It's alive!")
@@ -52,7 +41,7 @@ test "Lesson 1 can be solved on a phone that's held sideways" {
 
 test "an upright phone and a laptop have their tools under the board" {
   (width, height, across) = each((390, 800, 343.0), (1280, 720, 504.0))
-  tab = open_at("turbine-3", width, height)
+  tab = open_puzzle("turbine-3", width, height)
   board = tab.bounding_box(css("#board"))
   expect board.width == across and tab.bounding_box(css(".tools")).y > board.y + board.height
 }
@@ -64,7 +53,7 @@ test "on any phone that's held sideways, they stay in view as messages and a tri
   var rng = random.new(name.size)
   sizes: List<(Int, Int)> = [(568, 320), (895, 414), (896, 414), (1000, 480), (1000, 320)]
     + List.filled_by(6, _ => (rng.between(568, 1000), rng.between(320, 480)))
-  tab = open_at(name, 1280, 800)
+  tab = open_puzzle(name, 1280, 800)
   draw(tab, 1, 1, "ESWN")
   expect tab.count(css(".has-fault")) == 1
   for (width, height) in sizes {

@@ -1,6 +1,7 @@
 import test_tabs { css, open_tab }
 import ./player {
-  draw, maybes_shown, numbers_shown, pick, read_out, shows_wire, write_in, write_maybes,
+  draw, maybes_shown, numbers_shown, open_puzzle, pick, read_out, shows_wire, write_in,
+  write_maybes,
 }
 import ./rules/helpers { walk }
 
@@ -120,8 +121,7 @@ test "maybes reach another tab and outlast a reload, until the puzzle is solved"
 test "on a phone, three maybes are large enough to read, and all seven keep clear of the wire" {
   set_time_limit(120s)
   (numbers, least_height) = each(("−3 −2 −1", 12.0), ("−3 −2 −1 0 1 2 3", 9.0))
-  tab = open_tab("/?puzzle=turbine-3")
-  tab.resize(390, 800)
+  tab = open_puzzle("turbine-3", 390, 800)
   draw(tab, 2, 2, "ESWN")
   write_maybes(tab, 2, 2, numbers)
   expect maybes_shown(tab, "C3") == numbers

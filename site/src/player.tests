@@ -1,7 +1,28 @@
 // Steps that a player takes, and ways to read the board back, for the page's tests.
-import test_tabs { BrowserTab, css }
+import test_tabs { BrowserTab, css, open_blank_tab }
 import ./rules/grid { Strand }
 import ./rules/helpers { walk }
+
+// Opens a puzzle such as "coil-3" in a window of this size, in a browser that may have a save.
+pub fn open_puzzle(
+  name: Str,
+  width: Int = 1280,
+  height: Int = 800,
+  has_touch: Bool = false,
+  save: Str? = none,
+) -> BrowserTab {
+  tab = open_blank_tab()
+  if has_touch { tab.add_touch_screen() }
+  if save is some(text) { tab.store(:local, "copper-wire", text) }
+  tab.resize(width, height)
+  tab.visit("/?puzzle={name}")
+  draw_fewer_frames(tab)
+  tab
+}
+
+// A test has to run every frame of the time that passes, and spinning magnets are drawn again in
+// each one. So fewer frames make it much quicker. Loading the page sets the rate back to 60.
+pub fn draw_fewer_frames(tab: BrowserTab) { tab.set_frame_rate(5) }
 
 // Moves the pointer to a place that's measured in cells.
 pub fn point(tab: BrowserTab, x: F64, y: F64) { tab.point_at(css("#board"), x * 100.0, y * 100.0) }
@@ -65,6 +86,14 @@ pub fn write_maybes(tab: BrowserTab, x: Int, y: Int, numbers: Str) {
 // The maybes that are drawn in a cell such as "B1".
 pub fn maybes_shown(tab: BrowserTab, name: Str) -> Text {
   tab.texts(css("#board .maybes[data-cell={name}] text")).join(" ")
+}
+
+// Every match has to be wholly inside a window of this size, as the page is scrolled now.
+pub fn expect_in_window(tab: BrowserTab, target: Str, width: Int, height: Int) {
+  for box in tab.bounding_boxes(target) {
+    expect box.x >= 0.0 and box.x + box.width <= F64(width)
+    expect box.y >= 0.0 and box.y + box.height <= F64(height)
+  }
 }
 
 // What a screen reader is told about the picked cell.

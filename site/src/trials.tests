@@ -1,8 +1,8 @@
 import test_tabs { BrowserTab, css, open_tab }
 import ./catalog { Entry }
 import ./player {
-  begin_drag, draw, has_mark, maybes_shown, numbers_shown, pick, point, read_out, shows_wire,
-  trace_path, write_in, write_maybes,
+  begin_drag, draw, expect_in_window, has_mark, maybes_shown, numbers_shown, open_puzzle, pick,
+  point, read_out, shows_wire, trace_path, write_in, write_maybes,
 }
 import ./rules/helpers { walk }
 
@@ -122,8 +122,7 @@ test "Drop in one tab ends a drag in another, and both show the board that the t
 
 test "solving ends the trial, and one Undo opens it again" {
   set_time_limit(120s)
-  tab = open_tab("/?puzzle=spark-5")
-  tab.set_frame_rate(5)
+  tab = open_puzzle("spark-5")
   clues = numbers_shown(tab)
   write_maybes(tab, 2, 0, "2 3")
   tab.click("Try")
@@ -191,19 +190,14 @@ test "the focus stays on the trial's buttons as they come and go" {
 
 test "Start over clears maybes and a trial, and on a phone the board stays in view and in place" {
   set_time_limit(120s)
-  tab = open_tab("/?puzzle=turbine-3")
-  tab.resize(390, 800)
+  tab = open_puzzle("turbine-3", 390, 800)
   (clues, places) = (numbers_shown(tab), tab.bounding_boxes(css("#board, .pad button, .history")))
   write_maybes(tab, 2, 2, "−3 −2 −1 0 1 2 3")
   expect tab.is_enabled("Start over")
   for step in ["Maybe", "Maybe", "Try", "B1", "Start over", "Undo"] {
     if step == "B1" { write_in(tab, 1, 0, "1") } else { tab.click(step) }
     expect tab.bounding_boxes(css("#board, .pad button, .history")) == places
-    for box in tab.bounding_boxes(css("#board, .tools button, .tools label, .trial-notice p")) {
-      expect box.x >= 0.0 and box.x + box.width <= 390.0
-      expect box.y >= 0.0 and box.y + box.height <= 800.0
-    }
-
+    expect_in_window(tab, css("#board, .tools button, .tools label, .trial-notice p"), 390, 800)
     if step == "Start over" {
       expect not is_in_trial(tab) and numbers_shown(tab) == clues and tab.count(css(".maybes")) == 0
     }
@@ -214,8 +208,7 @@ test "Start over clears maybes and a trial, and on a phone the board stays in vi
 }
 
 test "Controls lists the keys for maybes and trials, and opens at its top on a phone" {
-  tab = open_tab("/")
-  tab.resize(390, 800)
+  tab = open_puzzle("lesson-1", 390, 800)
   tab.click("Controls")
   expect tab.bounding_box(css("dialog h2")).y >= tab.bounding_box(css("dialog")).y
   expect tab.texts(css("dl.shortcuts dt"))[1..5]

@@ -1,21 +1,16 @@
 import test_tabs { BrowserTab, css, open_tab }
 import ./player {
-  begin_drag, draw, has_mark, numbers_shown, point, shows_wire, write_in, write_maybes,
+  begin_drag, draw, expect_in_window, has_mark, numbers_shown, open_puzzle, point, shows_wire,
+  write_in, write_maybes,
 }
 import ./rules/grid { Strand }
 import ./rules/helpers { walk }
 
 with test_tabs
 
-fn open_slowly(name: Str) -> BrowserTab {
-  tab = open_tab("/?puzzle={name}")
-  tab.set_frame_rate(5)
-  tab
-}
-
 // Lesson 4 with a number in each blank but B3. They're right if B1's is 0.
 fn lesson_4(b1: Str) -> BrowserTab {
-  tab = open_slowly("lesson-4")
+  tab = open_puzzle("lesson-4")
   write_in(tab, 0, 0, "1")
   write_in(tab, 1, 0, b1)
   write_in(tab, 2, 1, "0")
@@ -24,7 +19,7 @@ fn lesson_4(b1: Str) -> BrowserTab {
 
 // Lesson 6 with a wrong 0 in B3, which calls for `two_loops`.
 fn lesson_6() -> BrowserTab {
-  tab = open_slowly("lesson-6")
+  tab = open_puzzle("lesson-6")
   write_in(tab, 1, 0, "1")
   write_in(tab, 1, 2, "0")
   tab
@@ -112,7 +107,7 @@ test "neighbors that differ by two get no strand, and wire that meets head on sp
 
 test "a press joins a trial, but for wire that was there before it" {
   set_time_limit(120s)
-  tab = open_slowly("lesson-6")
+  tab = open_puzzle("lesson-6")
   write_in(tab, 1, 0, "1")
   draw(tab, 1, 0, "E")
   tab.click("Try")
@@ -138,16 +133,11 @@ test "the lessons that teach drawing have no such button, and W does nothing the
 
 test "on a phone the button is in view with the other tools, and finishes what hints began" {
   set_time_limit(120s)
-  tab = open_slowly("turbine-3")
-  tab.resize(390, 800)
-  tools = css("#board, .tools button, .tools label")
+  tab = open_puzzle("turbine-3", 390, 800)
   for step in ["Try", "Drop"] {
     tab.click(step)
     expect tab.is_visible("Wire it up") and not tab.overflows_horizontally(css(".wire-up"))
-    for box in tab.bounding_boxes(tools) {
-      expect box.x >= 0.0 and box.x + box.width <= 390.0
-      expect box.y >= 0.0 and box.y + box.height <= 800.0
-    }
+    expect_in_window(tab, css("#board, .tools button, .tools label"), 390, 800)
   }
 
   for _ in 0..29 * 3 { tab.press("h") }
@@ -169,7 +159,7 @@ test "a board that's solved under wrong numbers isn't wired again" {
 
 test "W ends a drag as a step of its own, but only if the button can be used" {
   set_time_limit(120s)
-  tab = open_slowly("lesson-6")
+  tab = open_puzzle("lesson-6")
   write_in(tab, 1, 0, "1")
   is_ready = each(false, true)
   if is_ready { write_in(tab, 1, 2, "0") }
@@ -184,7 +174,7 @@ test "W ends a drag as a step of its own, but only if the button can be used" {
 
 test "a press reaches another tab, and one that solves the puzzle ends the trial in both" {
   set_time_limit(120s)
-  (one, two) = (lesson_6(), open_slowly("lesson-6"))
+  (one, two) = (lesson_6(), open_puzzle("lesson-6"))
   one.click("Try")
   one.press("w")
   expect shows_wire(two, two_loops()) and two.is_visible("A trial is open.")

@@ -1,8 +1,10 @@
 import json
-import test_tabs { BrowserTab, css, open_blank_tab, open_tab, wait }
+import test_tabs { BrowserTab, css, open_tab, wait }
 import ../catalog { Entry }
 import ../keys
-import ../player { click_at, draw, has_mark, point, trace_path, write_in }
+import ../player {
+  click_at, draw, draw_fewer_frames, has_mark, open_puzzle, point, trace_path, write_in,
+}
 import ../progress { Progress }
 import ../rules/attempt { Attempt }
 import ../rules/helpers { walk }
@@ -10,6 +12,29 @@ import ../rules/setter { Level }
 import ../rules/sketch { Sketch }
 
 with test_tabs
+
+// That's where a message that goes would leave the page too short to stay as it is.
+fn scroll_to_end(tab: BrowserTab) { tab.scroll_by(css(".guide"), 0.0, 2000.0) }
+
+// The step's name is there to show in a failure.
+fn expect_board_stays_through(tab: BrowserTab, name: Str, step: fn()) {
+  board = tab.bounding_box(css("#board"))
+  step()
+  wait(200ms)
+  expect (name, tab.bounding_box(css("#board"))) == (name, board)
+}
+
+// Presses a key with the page scrolled to its end.
+fn expect_board_stays(tab: BrowserTab, key: Str) {
+  scroll_to_end(tab)
+  expect_board_stays_through(tab, key, () => tab.press(key))
+}
+
+// Clicks where the pointer is. `tab.click` might scroll to its target first.
+fn click_in_place(tab: BrowserTab) {
+  tab.pointer_down()
+  tab.pointer_up()
+}
 
 // What's said beside the board, or under it on a narrow screen.
 type Message = hint | fault | win
@@ -27,9 +52,7 @@ test "the board stays where it is, whatever a press does to the messages around 
     (Message.win, "Start over"),
   )
 
-  tab = open_tab("/?puzzle=lesson-7")
-  tab.resize(width, height)
-  tab.set_frame_rate(5)
+  tab = open_puzzle("lesson-7", width, height)
   match message {
     :hint => {
       click_at(tab, 1.5, 0.5)
@@ -40,14 +63,11 @@ test "the board stays where it is, whatever a press does to the messages around 
   }
 
   expect tab.is_visible("It's alive!") == (message == :win)
-  tab.scroll_by(css(".guide"), 0.0, 2000.0)
+  scroll_to_end(tab)
   if target == "the board" { point(tab, 0.5, 1.0) } else { tab.hover(target) }
-  (board, said) = (tab.bounding_box(css("#board")), tab.texts(css(".notes")))
-  tab.pointer_down()
-  tab.pointer_up()
-  wait(200ms)
+  said = tab.texts(css(".notes"))
+  expect_board_stays_through(tab, target, () => click_in_place(tab))
   expect tab.texts(css(".notes")) != said
-  expect tab.bounding_box(css("#board")) == board
 }
 
 test "the board stays where it is as a trial opens and ends, by a press or by a key" {
@@ -55,62 +75,43 @@ test "the board stays where it is as a trial opens and ends, by a press or by a 
   (width, height) = each((390, 800), (1366, 650))
   (button, key) = each(("Keep", "k"), ("Drop", "d"))
   uses_keys = each(false, true)
-  tab = open_tab("/?puzzle=lesson-7")
-  tab.resize(width, height)
-  tab.set_frame_rate(5)
+  tab = open_puzzle("lesson-7", width, height)
   for (target, shortcut) in [("Try", "t"), (button, key)] {
     // Drop takes this fault's long message away.
     if target != "Try" { draw(tab, 1, 0, "SWN") }
-    tab.scroll_by(css(".guide"), 0.0, 2000.0)
+    scroll_to_end(tab)
     tab.hover(target)
-    board = tab.bounding_box(css("#board"))
-    if uses_keys {
-      tab.press(shortcut)
-    } else {
-      tab.pointer_down()
-      tab.pointer_up()
-    }
+    expect_board_stays_through(tab, target, () => {
+      if uses_keys { tab.press(shortcut) } else { click_in_place(tab) }
+    })
 
-    wait(200ms)
     expect tab.is_visible("A trial is open.") == (target == "Try")
-    expect tab.bounding_box(css("#board")) == board
   }
 }
 
 test "the board stays where it is when Undo's key opens a trial that had cleared a fault" {
   set_time_limit(120s)
-  tab = open_tab("/?puzzle=lesson-7")
-  tab.resize(390, 800)
-  tab.set_frame_rate(5)
+  tab = open_puzzle("lesson-7", 390, 800)
   draw(tab, 1, 0, "SWN")
   tab.press("t")
   draw(tab, 0, 0, "S")
   tab.press("d")
-  tab.scroll_by(css(".guide"), 0.0, 2000.0)
-  (board, said) = (tab.bounding_box(css("#board")), tab.texts(css(".notes")))
-  tab.press("ctrl+z")
-  wait(200ms)
+  said = tab.texts(css(".notes"))
+  expect_board_stays(tab, "ctrl+z")
   expect tab.is_visible("A trial is open.") and tab.texts(css(".notes")) != said
-  expect tab.bounding_box(css("#board")) == board
 }
 
 test "the board stays where it is when W takes a fault and a hint away" {
   set_time_limit(120s)
-  tab = open_tab("/?puzzle=lesson-6")
-  tab.resize(390, 800)
+  tab = open_puzzle("lesson-6", 390, 800)
   write_in(tab, 1, 0, "1")
   write_in(tab, 1, 2, "3")
   draw(tab, 1, 0, "SWN")
   tab.press("h")
-  tab.scroll_by(css(".guide"), 0.0, 2000.0)
-  (board, notes) = (tab.bounding_box(css("#board")), tab.bounding_box(css(".notes")))
-  tab.press("w")
-  wait(200ms)
+  notes = tab.bounding_box(css(".notes"))
+  expect_board_stays(tab, "w")
   expect tab.bounding_box(css(".notes")).height < notes.height
-  expect tab.bounding_box(css("#board")) == board
 }
-
-fn scroll_to_end(tab: BrowserTab) { tab.scroll_by(css(".guide"), 0.0, 2000.0) }
 
 test "the board stays where it is when Escape closes a hint, or H follows it" {
   set_time_limit(120s)
@@ -120,49 +121,29 @@ test "the board stays where it is when Escape closes a hint, or H follows it" {
     ("turbine-3", 1280, 720, "h"),
   )
 
-  tab = open_tab("/?puzzle={name}")
-  tab.resize(width, height)
-  tab.set_frame_rate(5)
+  tab = open_puzzle(name, width, height)
   for _ in 0..2 { tab.press("h") }
-  scroll_to_end(tab)
-  board = tab.bounding_box(css("#board"))
-  tab.press(key)
-  wait(200ms)
+  expect_board_stays(tab, key)
   expect tab.count(css(".nudge")) == 0
   expect tab.count(css(".penciled")) == if key == "h" { 1 } else { 0 }
-  expect tab.bounding_box(css("#board")) == board
 }
 
 test "the board stays where it is when a key rubs out or replaces a number that's a fault" {
   set_time_limit(120s)
-  tab = open_tab("/?puzzle=lesson-7")
-  tab.resize(1366, 650)
-  tab.set_frame_rate(5)
+  tab = open_puzzle("lesson-7", 1366, 650)
   write_in(tab, 1, 0, "3")
   expect tab.count(css(".has-fault")) == 1
-  scroll_to_end(tab)
-  board = tab.bounding_box(css("#board"))
-  tab.press(each("backspace", "0"))
-  wait(200ms)
+  expect_board_stays(tab, each("backspace", "0"))
   expect tab.count(css(".has-fault")) == 0
-  expect tab.bounding_box(css("#board")) == board
 }
 
 // Lesson 7 with B1 picked, a trial open and a hint explained. With a 3 there, it has a fault too.
 fn bring_messages(tab: BrowserTab, has_fault: Bool) {
   tab.store(:local, "copper-wire", none)
   tab.reload()
-  tab.set_frame_rate(5)
+  draw_fewer_frames(tab)
   tab.focus(css("#board"))
   for key in "right right t {if has_fault { "3" } else { "h" }} h".words() { tab.press(key) }
-}
-
-fn expect_board_stays(tab: BrowserTab, key: Str) {
-  scroll_to_end(tab)
-  board = tab.bounding_box(css("#board"))
-  tab.press(key)
-  wait(200ms)
-  expect (key, tab.bounding_box(css("#board"))) == (key, board)
 }
 
 // The shortcuts come from the game's own list, so one that's added later is pressed here too.
@@ -170,8 +151,7 @@ test "no key of the game moves the board, whatever messages it brings or takes a
   set_time_limit(120s)
   (width, height) = each((1366, 650), (390, 664), (844, 390))
   has_fault = each(false, true)
-  tab = open_tab("/?puzzle=lesson-7")
-  tab.resize(width, height)
+  tab = open_puzzle("lesson-7", width, height)
   shortcuts = keys.listed.map(command => command.keys.replace("mod", "ctrl"))
   for key in shortcuts + ["0", "delete", "shift+down"] {
     if tab.count(css(".nudge")) == 0 or tab.count(css(".has-fault")) != Int(has_fault) {
@@ -190,8 +170,7 @@ test "no key of the game moves the board, whatever messages it brings or takes a
 test "the board stays where it is when a key takes away the control that has the focus" {
   set_time_limit(120s)
   (width, height) = each((1366, 650), (390, 400), (844, 390))
-  tab = open_tab("/?puzzle=lesson-7")
-  tab.resize(width, height)
+  tab = open_puzzle("lesson-7", width, height)
   steps: List<(Text, Text)> = [
     ("Close the hint", "enter"),
     ("Close the hint", "escape"),
@@ -210,8 +189,7 @@ test "the board stays where it is when a key takes away the control that has the
 
 test "keys that scroll the page still do, after one has taken a message away" {
   set_time_limit(120s)
-  tab = open_tab("/?puzzle=lesson-7")
-  tab.resize(390, 664)
+  tab = open_puzzle("lesson-7", 390, 664)
   top = tab.bounding_box(css("#board")).y
   for key in ["h", "h"] { tab.press(key) }
   expect_board_stays(tab, "escape")
@@ -237,8 +215,7 @@ test "a solved board reads out a cell's number, and not the wrong one that was p
 
 test "each cell is read out as it's drawn, before and after the circuit closes" {
   set_time_limit(120s)
-  tab = open_tab("/?puzzle=lesson-4")
-  tab.set_frame_rate(5)
+  tab = open_puzzle("lesson-4")
   write_in(tab, 2, 1, "2")
   write_in(tab, 0, 0, "1")
   is_solved = each(false, true)
@@ -274,11 +251,7 @@ test "numbers are said to be missing just while a board is unsolved, and that ne
   saved.record(entry, Attempt(Sketch.drawn(puzzle.clues, path[..last])), false)
 
   // A bad link brings its notice too, which is above the board on a narrow screen.
-  tab = open_blank_tab()
-  tab.resize(width, 1200)
-  tab.store(:local, "copper-wire", json.encode(saved))
-  tab.visit("/?puzzle={each(entry.name(), "fuse-1")}")
-  tab.set_frame_rate(5)
+  tab = open_puzzle(each(entry.name(), "fuse-1"), width, 1200, save: json.encode(saved))
   board = tab.bounding_box(css("#board"))
   steps = [("the last strand", true), ("Undo", false), ("Redo", true), ("Start over", false)]
   for (step, is_solved) in steps {

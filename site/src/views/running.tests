@@ -1,5 +1,5 @@
-import test_tabs { BrowserTab, css, open_tab, wait }
-import ../player { draw, write_in }
+import test_tabs { BrowserTab, css, wait }
+import ../player { draw, open_puzzle, write_in }
 
 with test_tabs
 
@@ -17,8 +17,7 @@ fn speeds(tab: BrowserTab, cells: [Str]) -> List<F64> {
 }
 
 test "the magnets appear when the circuit closes, and spin at their cells' numbers" {
-  tab = open_tab("/?puzzle=lesson-3")
-  tab.set_frame_rate(5)
+  tab = open_puzzle("lesson-3")
   draw(tab, 1, 0, "ESSWNEESSWWWNN")
   expect tab.count(css("#board .magnet")) == 0
   draw(tab, 0, 1, "N")
@@ -30,8 +29,7 @@ test "the magnets appear when the circuit closes, and spin at their cells' numbe
 }
 
 test "a negative magnet spins backward, whatever was penciled" {
-  tab = open_tab("/?puzzle=lesson-4")
-  tab.set_frame_rate(5)
+  tab = open_puzzle("lesson-4")
   write_in(tab, 0, 0, "−3")
   draw(tab, 1, 0, "SEENWSSSENWWSWNNN")
   expect tab.texts(css("#board .dial")) == ["1", "0", "−1", "1", "1", "0", "1", "0", "−1"]
@@ -41,8 +39,7 @@ test "a negative magnet spins backward, whatever was penciled" {
 
 test "the magnets turn slowly if the browser is set to reduce motion" {
   set_time_limit(120s)
-  tab = open_tab("/?puzzle=lesson-3")
-  tab.set_frame_rate(5)
+  tab = open_puzzle("lesson-3")
   tab.set_reduced_motion(true)
   draw(tab, 1, 0, "ESSWNEESSWWWNNN")
   expect speeds(tab, ["A1", "B2", "C1"]) == [15.0, 30.0, 0.0]

@@ -1,6 +1,6 @@
 import test_tabs { css, open_tab }
 import ../catalog { Entry }
-import ../player { begin_drag, draw, has_mark, trace_path, write_in }
+import ../player { begin_drag, draw, has_mark, open_puzzle, trace_path, write_in }
 import ../rules/helpers { walk }
 import ../rules/setter { Level }
 
@@ -112,7 +112,7 @@ test "a level's last puzzle leads on to the next level, and the very last to Les
   (level, link, next) =
     each((Level.spark, "On to Coil no. 1", "coil-1"), (Level.turbine, "On to Lesson 1", "lesson-1"))
   last = Entry { shelf: :level(level), number: 9999 }
-  tab = open_tab("/?puzzle={last.name()}")
+  tab = open_puzzle(last.name())
   trace_path(tab, last.puzzle().answer.path)
   tab.click(link)
   expect tab.address() == "/?puzzle={next}"
