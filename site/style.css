@@ -31,9 +31,6 @@ h2, h3 { font-family: var(--font-heading); }
   background: radial-gradient(70rem 40rem at 35% 0%, #2d2017, #15110e 75%);
 }
 
-/* Otherwise a late second finger would zoom the board away from under the one that's drawing. */
-.page.is-drawing { touch-action: none; }
-
 .masthead {
   display: flex;
   flex-wrap: wrap;

@@ -31,9 +31,9 @@ MISTAKES = [
      "views/status.tests", "on its own peg"),
     ("views/faults.stet", "shapes.wire(sketch, strands)", "shapes.wire(sketch, strands[1..])",
      "views/status.tests", "a stray loop is marked"),
-    ("game.stet", "some(:miscounts(_) | :unreached(_)) if", "some(:miscounts(_)) if",
+    ("views/faults.stet", "some(:miscounts(_) | :unreached(_)) if", "some(:miscounts(_)) if",
      "views/status.tests", "a stray loop is marked"),
-    ("game.stet", "if @is_solved or (@grip", "if (@grip",
+    ("pointer.stet", " or game.is_solved {", " {",
      "game.tests", "a solved board"),
     ("game.stet", "if not @is_solved { change", "if true { change",
      "game.tests", "a solved board"),
@@ -41,8 +41,8 @@ MISTAKES = [
      "game.tests", "a solved board"),
     ("game.stet", "@history.clear()\n  @selected = none", "@history.clear()",
      "game.tests", "the picked cell"),
-    ("views/board.stet", "event.button == 0 and not event.ctrl", "event.button == 0",
-     "game.tests", "Ctrl"),
+    ("pointer.stet", "event.button == 0 and not event.ctrl", "event.button == 0",
+     "pointer.tests", "Ctrl"),
     ("views/advice.stet", "cell_name(cell)} transform={shapes.middle_of(cell)}", "cell_name(cell)}",
      "hints.tests", "rings the cell"),
     ("views/advice.stet", '"supposed" transform={shapes.middle_of(found.survey.cell)}', '"supposed"',
@@ -76,14 +76,14 @@ MISTAKES = [
      "views/board.tests", "no key of the game"),
     ("views/tools.stet", "prevent_scroll: true", "prevent_scroll: false",
      "views/board.tests", "has the focus"),
-    ("app.stet", "if fingers.is_extra(event)", "if fingers.is_extra(event) and event.client_y > 283.0",
+    ("app.stet", "fingers.watch_for_pinch(event)", "if event.client_y > 283.0 { fingers.watch_for_pinch(event) }",
      "fingers.tests", "whatever follows"),
-    ("game.stet", "if @attempt != held.before { has_changed_wire = true }", "has_changed_wire = true",
+    ("pointer.stet", "if game.before_stroke != game.attempt { has_changed_wire = true }", "has_changed_wire = true",
      "fingers.tests", "whatever follows"),
-    ("game.stet", "..held, at, peg, has_changed_wire }",
-     "..held, at, peg, has_changed_wire: has_changed_wire and @attempt != held.before }",
+    ("pointer.stet", "..held, at, peg, has_changed_wire }",
+     "..held, at, peg, has_changed_wire: has_changed_wire and game.before_stroke != game.attempt }",
      "fingers.tests", "once a finger"),
-    ("game.stet", "grip.is_finger and ", "",
+    ("fingers.stet", "grip.is_finger and ", "",
      "fingers.tests", "the mouse"),
     ("keys.stet", "some(:undo | :redo)", "some(:undo | :redo | :maybe)",
      "keys.tests", "a held key"),

@@ -20,13 +20,11 @@ view Page() {
 
   <div
     class="page dark"
-    class.is-drawing={game.grip is some(grip) and grip.has_changed_wire}
+    style.touch-action={fingers.page_gestures}
     style.min-height="calc(100dvh + {@scrolled_at_press}px)"
     on.pointerdown={
       @scrolled_at_press = distance_scrolled()
-
-      // A pinch may have just one of its fingers on the board.
-      if fingers.is_extra(event) { game.add_finger() }
+      fingers.watch_for_pinch(event)
     }
     on.keydown={
       @scrolled_at_press = distance_scrolled()

@@ -1,11 +1,35 @@
-// Telling the first finger of a touch from the others.
+// The rule for fingers, which tells drawing from a pinch.
+// - Only a finger that lands with no other down can draw.
+// - If a second lands before the first has changed any wire, the touch is left to the browser.
+// - If it lands later, it's ignored, and nothing zooms.
 import browser
+import ./game
+import ./pointer
+
+// The board asks this of each press. A mouse or a pen may always draw.
+pub fn may_draw(event: PointerEvent) -> Bool { not is_extra(event) }
+
+// The page calls this for a press anywhere, since a pinch may have just one finger on the board.
+pub fn watch_for_pinch(event: PointerEvent) {
+  if is_extra(event) and pointer.grip is some(grip) and grip.is_finger and not @is_drawing {
+    pointer.cancel(grip.id)
+  }
+}
+
+// These two are values for `touch-action`, which says what the browser may do with a touch. On an
+// unsolved board, one finger draws where it would have scrolled.
+pub live board_gestures: Literal = if game.is_solved { "auto" } else { "pinch-zoom" }
+
+// A late second finger would otherwise zoom the board away from under the one that's drawing.
+pub live page_gestures: Literal = if @is_drawing { "none" } else { "auto" }
+
+live is_drawing = pointer.grip is some(grip) and grip.has_changed_wire
 
 // Whether this finger landed while another was down, anywhere on the page. The browser keeps the
 // count, so a lift that the page never hears of can't leave the board locked.
-pub fn is_extra(event: PointerEvent) -> Bool {
+fn is_extra(event: PointerEvent) -> Bool {
   if not event.touch { return false }
-  pointer = browser.event_of(event.handle)?.as<browser.PointerEvent>()
+  finger = browser.event_of(event.handle)?.as<browser.PointerEvent>()
     else panic("a pointer's event is being handled")
-  not pointer.is_primary
+  not finger.is_primary
 }

@@ -4,13 +4,11 @@ import storage
 import url
 import extra/undo
 import ./catalog { Entry }
-import ./pointing { Spot }
 import ./progress { Progress, read_save }
 import ./rules/attempt { Attempt }
 import ./rules/current
-import ./rules/grid { Cell, Heading, Peg, Strand }
+import ./rules/grid { Cell, Heading, Strand }
 import ./rules/hint { Hint }
-import ./rules/inspection { Fault }
 import ./rules/sketch { Note, Sketch }
 
 live saved = storage.slot(
@@ -38,29 +36,11 @@ pub var is_from_bad_link = false
 // What's proved of hints and saves takes this for granted.
 tested claim @attempt.sketch.clues == @puzzle.clues
 
-// A pointer that's down on the board. It has a peg once it has moved far enough to be a drag.
-pub data Grip {
-  pointer: Int,
-  is_finger: Bool,
-  start: Spot,
-  at: Spot,
-  peg: Peg? = none,
-  has_changed_wire: Bool = false,
-  before: Attempt,
-}
-
-pub var grip: Grip? = none
+// A stroke is a step that's still being made, by a pointer that's down on the board. This is the
+// attempt as it was when the stroke began, or none if there's no stroke. Any other step ends it.
+pub var before_stroke: Attempt? = none
 
 pub live is_solved = @sketch.solves(@puzzle)
-
-live is_dragging = @grip is some(grip) and grip.peg is not none
-
-// Wire closes a loop for a moment whenever it's dragged across itself at a corner, and that's no
-// mistake, so closed loops are judged only once the hand has let go.
-pub live fault: Fault? = match inspection.inspect(@sketch) {
-  some(:miscounts(_) | :unreached(_)) if @is_dragging => none
-  found => found
-}
 
 pub live has_pad = not @puzzle.deductions.is_empty()
 
@@ -91,7 +71,7 @@ task follow_address {
 }
 
 fn open(wanted: Entry) {
-  let_go()
+  end_stroke()
   @entry = wanted
   @puzzle = wanted.puzzle()
   @attempt = @progress.attempt_of(wanted, @puzzle)
@@ -110,64 +90,26 @@ fn save() {
 // goes.
 fn take_saved_attempt() {
   theirs = @saved.value.attempt_of(@entry, @puzzle)
-  ours = @grip?.before else @attempt
+  ours = @before_stroke else @attempt
   if theirs == ours or (theirs.sketch.solves(@puzzle) and ours.sketch.solves(@puzzle)) { return }
-  @grip = none
+  @before_stroke = none
   @attempt = theirs
   @history.clear()
 }
 
-pub fn press(pointer: Int, at: Spot, is_finger: Bool) {
-  if @is_solved or (@grip is some(grip) and grip.pointer != pointer) { return }
-  let_go()
-  @grip = Grip { pointer, is_finger, start: at, at, before: @attempt }
+pub fn begin_stroke() {
+  end_stroke()
+  @before_stroke = @attempt
 }
 
-// Another finger has landed. Unless the first has already changed wire, the two may be a pinch.
-// This comes after the new finger's own `press`, so it also ends any grip that one has just taken.
-pub fn add_finger() {
-  if @grip is some(grip) and grip.is_finger and not grip.has_changed_wire { let_go() }
-}
+// Lays or takes up one strand of the stroke.
+pub fn pull(strand: Strand) { @attempt.change(@puzzle, it => it.pull(strand)) }
 
-pub fn drag(pointer: Int, at: Spot) {
-  held = @grip else return
-  if held.pointer != pointer or (held.peg is none and not at.is_a_drag_from(held.start)) { return }
-  var peg = held.peg else held.start.nearest_peg(@puzzle.size())
-  var has_changed_wire = held.has_changed_wire
-  while at.step_from(peg, @puzzle.size()) is some(strand) {
-    @attempt.change(@puzzle, it => it.pull(strand))
-    peg = strand.to()
-    if @attempt != held.before { has_changed_wire = true }
-
-    // The drag ends here, so that a hand that overshoots can't spoil the finished circuit.
-    if @sketch.solves(@puzzle) { return let_go() }
-  }
-
-  @grip = Grip { ..held, at, peg, has_changed_wire }
-}
-
-pub fn release(pointer: Int) {
-  held = @grip else return
-  if held.pointer != pointer { return }
-  let_go()
-  if held.peg is not none { return }
-  match held.start.target(@puzzle.size()) {
-    some(:edge(strand)) => cycle(strand)
-    some(:cell(cell)) => @selected = cell
-    none => @selected = none
-  }
-}
-
-// The browser has taken the pointer away, so this is no click, but any wire that it laid stays.
-pub fn cancel(pointer: Int) {
-  if @grip is some(grip) and grip.pointer == pointer { let_go() }
-}
-
-// Ends any drag. All that it laid is one step for Undo.
-fn let_go() {
-  held = @grip else return
-  @grip = none
-  finish_step(held.before)
+// All that the stroke laid is one step for Undo.
+pub fn end_stroke() {
+  before = @before_stroke else return
+  @before_stroke = none
+  finish_step(before)
 }
 
 fn finish_step(before: Attempt) {
@@ -177,7 +119,7 @@ fn finish_step(before: Attempt) {
 }
 
 fn take_step(make_change: fn(edit Attempt)) {
-  let_go()
+  end_stroke()
   var changed = @attempt
   make_change(edit changed)
   finish_step(replace(edit @attempt, changed))
@@ -185,13 +127,15 @@ fn take_step(make_change: fn(edit Attempt)) {
 
 fn change(make_change: fn(edit Sketch)) { take_step(it => it.change(@puzzle, make_change)) }
 
-fn cycle(strand: Strand) {
+pub fn cycle(strand: Strand) {
   if not @is_solved { change(it => it.cycle(current.likelier_way(it, strand))) }
 }
 
 pub fn cycle_side(side: Heading) {
   if @selected is some(cell) { cycle(cell.side(side)) }
 }
+
+pub fn select(cell: Cell?) { @selected = cell }
 
 pub fn move_selection(heading: Heading) {
   next = if @selected is some(cell) { cell.side(heading).left() } else { Cell { x: 0, y: 0 } }
@@ -234,11 +178,11 @@ pub fn drop_trial() {
 pub fn start_over() { take_step(it => it = Attempt(Sketch(it.sketch.clues))) }
 
 pub fn undo_step() {
-  let_go()
+  end_stroke()
   if @history.undo(edit @attempt) { save() }
 }
 
 pub fn redo_step() {
-  let_go()
+  end_stroke()
   if @history.redo(edit @attempt) { save() }
 }

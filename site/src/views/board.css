@@ -33,7 +33,6 @@ svg {
   width: 100%;
   border-radius: 20px;
   user-select: none;
-  touch-action: pinch-zoom;
   cursor: crosshair;
 }
 
@@ -43,10 +42,7 @@ svg:focus:not(:focus-visible) { outline: none; }
   box-shadow: 0 0 0 1px #000, 0 0 0 5px #7a4a20, 0 0 0 6px #eda268, 0 0 70px #ff9d3c55;
 }
 
-svg.is-solved {
-  touch-action: auto;
-  cursor: default;
-}
+svg.is-solved { cursor: default; }
 
 .hovered, .slack { stroke-linecap: round; }
 .hovered { stroke: #ffd9ae44; stroke-width: 13; }

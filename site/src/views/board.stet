@@ -1,6 +1,8 @@
 // The board that's played on.
+import ../fingers
 import ../game
 import ../hints
+import ../pointer
 import ../pointing { Spot, Target }
 import ../rules/current
 import ../rules/grid
@@ -32,17 +34,14 @@ pub view Board() {
       role="application"
       aria-label="The board. Arrow keys pick a cell, and with Shift they lay wire on its sides."
       tabindex="0"
-      on.pointerdown={
-        if event.button == 0 and not event.ctrl {
-          game.press(event.id, spot_of(event), event.touch)
-        }
-      }
+      style.touch-action={fingers.board_gestures}
+      on.pointerdown={if fingers.may_draw(event) { pointer.press(event, spot_of(event)) }}
       on.pointermove={
-        game.drag(event.id, spot_of(event))
+        pointer.drag(event.id, spot_of(event))
         @hovered = if event.touch { none } else { spot_of(event).target(game.puzzle.size()) }
       }
-      on.pointerup={game.release(event.id)}
-      on.pointercancel={game.cancel(event.id)}
+      on.pointerup={pointer.release(event.id)}
+      on.pointercancel={pointer.cancel(event.id)}
       on.pointerleave={@hovered = none}
     >
       <Coordinates size={game.puzzle.size()}/>
@@ -73,7 +72,7 @@ view Unfinished(hovered: Target?) {
     on_trial={@cells_on_trial}
   />
   <Pegs sketch={game.sketch}/>
-  if game.grip is none and hovered is some(:edge(strand)) {
+  if pointer.grip is none and hovered is some(:edge(strand)) {
     <path class="hovered" d="M-34 0H34" transform={shapes.onto(strand)}/>
   }
   if game.selected is some(cell) {
@@ -83,7 +82,7 @@ view Unfinished(hovered: Target?) {
   }
 
   // Most marks glow from behind the wire, but it would hide a spark.
-  if game.fault is some(fault) and fault is not :collisions(_) {
+  if faults.shown is some(fault) and fault is not :collisions(_) {
     <FaultMarks sketch={game.sketch} fault={fault}/>
   }
   <Wire sketch={game.sketch} on_trial={@wire_on_trial}/>
@@ -96,7 +95,7 @@ view Unfinished(hovered: Target?) {
   }
   <Battery strand={game.puzzle.clues.battery}/>
   <Tip/>
-  if game.fault is some(fault) and fault is :collisions(_) {
+  if faults.shown is some(fault) and fault is :collisions(_) {
     <FaultMarks sketch={game.sketch} fault={fault}/>
   }
 }
@@ -105,7 +104,7 @@ view Unfinished(hovered: Target?) {
 view Tip() {
   live run = current.from_battery(game.sketch)
 
-  if game.grip is some(grip) and grip.peg is some(peg) {
+  if pointer.grip is some(grip) and grip.peg is some(peg) {
     hand = grip.at.within(game.puzzle.size())
     <line
       class="slack"

@@ -1,9 +1,18 @@
 // A fault in the sketch, as marks on the board and as a sentence.
+import ../game
+import ../pointer
 import ../rules/grid { BoardSize, Peg, Strand }
 import ../rules/inspection { Fault }
 import ../rules/sketch { Sketch }
 import ../words
 import ./shapes { pitch }
+
+// Wire closes a loop for a moment whenever it's dragged across itself at a corner, and that's no
+// mistake, so closed loops are judged only once the hand has let go.
+pub live shown: Fault? = match inspection.inspect(game.sketch) {
+  some(:miscounts(_) | :unreached(_)) if pointer.is_dragging => none
+  found => found
+}
 
 pub view FaultMarks(sketch: Sketch, fault: Fault) {
   match fault {

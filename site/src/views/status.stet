@@ -11,7 +11,7 @@ pub view Status() {
   <div
     class="status-line"
     class.is-solved={game.is_solved}
-    class.has-fault={game.fault is not none}
+    class.has-fault={faults.shown is not none}
     role="status"
   >
     if game.is_solved {
@@ -23,7 +23,7 @@ pub view Status() {
       <a class="button primary" href="?puzzle={game.entry.next().name()}">
         "On to {game.entry.next().label()}"
       </a>
-    } else if game.fault is some(fault) {
+    } else if faults.shown is some(fault) {
       <p>{faults.describe(fault, game.puzzle.size())}</p>
     } else if @laid == 0 {
       <p>"The circuit is open. Drag along the grid to lay wire, and drag back to take it up."</p>
