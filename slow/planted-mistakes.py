@@ -9,15 +9,15 @@ import tempfile
 # The file, its right text, the mistake, and then the tests and some words from the title of one.
 MISTAKES = [
     ("views/parts.stet", "data-laps={number}", "data-laps={number.map(n => -n)}",
-     "app.tests", "the address names"),
+     "address.tests", "the address names"),
     ("views/shapes.stet", "% 2 == 0)", "% 2 == 1)",
      "game.tests", "passing over"),
     ("views/advice.stet", "for failure in survey.failures key", "for failure in survey.failures[..1] key",
      "hints.tests", "a dead end"),
     ("views/advice.stet", "<Edge strand={strand}/>", "<WrongEdge strand={strand}/>",
      "hints.tests", "the next edge"),
-    ("game.stet", "if @history.redo(edit @attempt) { save() }", "_ = @history.redo(edit @attempt)",
-     "progress.tests", "a later visit"),
+    ("game.stet", "if @history.redo(edit @attempt) { saving.save() }", "_ = @history.redo(edit @attempt)",
+     "saving.tests", "a later visit"),
     ("views/faults.stet", "signed(miscount.laps)", "signed(miscount.laps.abs())",
      "views/status.tests", "tagged as negative"),
     ("views/shapes.stet", "{cell.x * pitch + pitch / 2} {cell.y * pitch + pitch / 2}",
@@ -56,7 +56,7 @@ MISTAKES = [
      "maybes.tests", "M flips"),
     ("rules/sketch.stet", "numbers.keys().sorted()", "numbers.keys()",
      "maybes.tests", "with the switch on, a number"),
-    ("game.stet", "if theirs == ours or", "if theirs.sketch == ours.sketch or",
+    ("saving.stet", "if theirs != ours and", "if theirs.sketch != ours.sketch and",
      "trials.tests", "reach another tab"),
     ("game.stet", "if @attempt == before", "if @attempt.sketch == before.sketch",
      "trial_model.tests", "a plain model"),

@@ -1,37 +1,23 @@
-// The puzzle that's being played, and every way to change the player's sketch of it.
-import router
-import storage
-import url
+// The puzzle that's being played, and the moves that change the player's attempt at it.
 import extra/undo
+import ./address
 import ./catalog { Entry }
-import ./progress { Progress, read_save }
 import ./rules/attempt { Attempt }
 import ./rules/current
 import ./rules/grid { Cell, Heading, Strand }
 import ./rules/hint { Hint }
 import ./rules/sketch { Note, Sketch }
+import ./saving
 
-live saved = storage.slot(
-  "copper-wire",
-  Progress(),
-  from_text: read_save,
-  on.outside_change: take_saved_attempt(),
-)
-
-pub live progress = @saved.value
-
-pub var entry = in_address() else @progress.latest()
+pub var entry = address.entry() else saving.progress.latest()
 pub var puzzle = @entry.puzzle()
-pub var attempt = @progress.attempt_of(@entry, @puzzle)
+pub var attempt = saving.progress.attempt_of(@entry, @puzzle)
 pub live sketch = @attempt.sketch
 pub var history = undo.History<Attempt>.new()
 pub var selected: Cell? = none
 
 // The Maybe switch.
 pub var writes_maybes = false
-
-// Whether this puzzle is open because a link named none.
-pub var is_from_bad_link = false
 
 // What's proved of hints and saves takes this for granted.
 tested claim @attempt.sketch.clues == @puzzle.clues
@@ -49,49 +35,18 @@ pub live can_pencil =
 
 pub live can_wire_up = @has_pad and not @is_solved and @sketch.has_every_number()
 
-// What follows `puzzle=`, in small letters. `router.query` would miss it after `PUZZLE=`.
-fn name_in_address() -> Text? {
-  query = try router.url.cut('#').0.cut('?').1
-  param = try url.parse_query(query).first_where(param => param.name.lower_ascii() == "puzzle")
-  param.value.lower_ascii()
-}
-
-fn in_address() -> Entry? { catalog.named(try name_in_address()) }
-
-// The address always names the puzzle, so links, bookmarks and Back all work.
-task follow_address {
-  restart on router.url
-
-  wanted = in_address() else {
-    if name_in_address() is not none { @is_from_bad_link = true }
-    return router.replace("?puzzle={@entry.name()}")
-  }
-
-  if wanted != @entry { open(wanted) }
-}
-
-fn open(wanted: Entry) {
+pub fn open(wanted: Entry) {
   end_stroke()
   @entry = wanted
   @puzzle = wanted.puzzle()
-  @attempt = @progress.attempt_of(wanted, @puzzle)
+  @attempt = saving.progress.attempt_of(wanted, @puzzle)
   @history.clear()
   @selected = none
   @writes_maybes = false
-  @is_from_bad_link = false
 }
 
-fn save() {
-  (played, work, is_done) = (@entry, @attempt, @sketch.solves(@puzzle))
-  @saved.change(it => it.record(played, work, is_done))
-}
-
-// Another tab has saved. If that was this puzzle, Undo here would erase its work, so the history
-// goes.
-fn take_saved_attempt() {
-  theirs = @saved.value.attempt_of(@entry, @puzzle)
-  ours = @before_stroke else @attempt
-  if theirs == ours or (theirs.sketch.solves(@puzzle) and ours.sketch.solves(@puzzle)) { return }
+// Takes another tab's work in place of this one's. Undo would erase it, so the history goes.
+pub fn adopt(take theirs: Attempt) {
   @before_stroke = none
   @attempt = theirs
   @history.clear()
@@ -115,7 +70,7 @@ pub fn end_stroke() {
 fn finish_step(before: Attempt) {
   if @attempt == before { return }
   @history.record(before)
-  save()
+  saving.save()
 }
 
 fn take_step(make_change: fn(edit Attempt)) {
@@ -179,10 +134,10 @@ pub fn start_over() { take_step(it => it = Attempt(Sketch(it.sketch.clues))) }
 
 pub fn undo_step() {
   end_stroke()
-  if @history.undo(edit @attempt) { save() }
+  if @history.undo(edit @attempt) { saving.save() }
 }
 
 pub fn redo_step() {
   end_stroke()
-  if @history.redo(edit @attempt) { save() }
+  if @history.redo(edit @attempt) { saving.save() }
 }

@@ -1,150 +1,141 @@
-import json
-import ./catalog
-import ./progress { Progress, read_save }
-import ./rules/attempt { Attempt }
-import ./rules/grid { Cell }
-import ./rules/helpers { Move, walk }
-import ./rules/sketch { Sketch }
+import test_tabs { css, open_blank_tab, open_tab, role }
+import ./player { click_at, draw, numbers_shown, shows_wire, write_in }
+import ./rules/helpers { walk }
 
-type Which = Int where 0 <= it < 4
-type Step = move(Move) | solve | open_trial | keep | drop
+with test_tabs
 
-test "saves of several puzzles come back from JSON as they were left" (steps: List<(Which, Step)>) {
-  entries = ["lesson-1", "lesson-4", "spark-1", "spark-4"].filter_map(name => catalog.named(name))
-  puzzles = entries.map(entry => entry.puzzle())
-  var progress = Progress()
-  var attempts = puzzles.map(puzzle => Attempt(Sketch(puzzle.clues)))
-  var marks = [false; 4]
-  for (which, step) in steps {
-    puzzle = puzzles[which]
-    edit attempt = attempts[which]
-    match step {
-      :move(move) => attempt.change(puzzle, it => move.make(edit it))
-      :solve => {}
-      :open_trial => attempt.open_trial(puzzle)
-      :keep => attempt.keep_trial()
-      :drop => attempt.drop_trial()
-    }
-
-    is_solved = step is :solve or attempt.sketch.solves(puzzle)
-    if is_solved {
-      attempt.redraw(Sketch.drawn(puzzle.clues, puzzle.answer.path), puzzle)
-      marks[which] = true
-    }
-
-    progress.record(entries[which], attempt, is_solved)
-    progress = json.decode<Progress>(json.encode(progress))
-    expect progress.latest() == entries[which]
-  }
-
-  for i, entry in entries {
-    expect progress.attempt_of(entry, puzzles[i]) == attempts[i]
-      and progress.has_solved(entry) == marks[i]
-  }
+test "a later visit finds the last puzzle as it was left" {
+  tab = open_tab("/?puzzle=lesson-4")
+  draw(tab, 1, 0, "SE")
+  write_in(tab, 2, 1, "−1")
+  draw(tab, 2, 1, "E")
+  tab.click("Undo")
+  tab.visit("/")
+  expect tab.address() == "/?puzzle=lesson-4"
+  expect shows_wire(tab, walk(1, 0, "SE")) and numbers_shown(tab) == ". . −1 1 1 −1 1 . −1"
+  draw(tab, 2, 1, "E")
+  tab.click("Undo")
+  tab.click("Redo")
+  tab.reload()
+  expect shows_wire(tab, walk(1, 0, "SEE"))
 }
 
-const work = `{"strands":[{"from":{"x":1,"y":0},"heading":"south"}],"notes":[[{"x":0,"y":0},3]]}`
-
-// Some pieces of one save: what leads up to a value, the value, and what's left if it's lost.
-const pieces: List<(Text, Text, Text)> = [
-  (`"last_played":`, `"coil-2"`, `"last_played":""`),
-  (`"solved":`, all_marks, `"solved":[]`),
-  (`"spark-1",`, `"spark-2"`, `"spark-1"`),
-  (`"unfinished":`, all_work, `"unfinished":{}`),
-  (`,"coil-2":`, work, ""),
-  (`"trials":`, all_trials, `"trials":{}`),
-  (`,"coil-4":`, work, ""),
-]
-
-const all_marks = `["spark-1","spark-2","spark-3"]`
-const all_work = `{"coil-1":` + work + `,"coil-2":` + work + `,"coil-3":` + work + "}"
-const all_trials = `{"coil-1":` + work + `,"coil-4":` + work + `,"coil-3":` + work + "}"
-
-test "damage to any one piece of a save costs that piece and no other" {
-  (lead, value, remains) = each(pieces)
-  junk = each("null", "true", "7", "1e30", "[7]", "[[]]", `{"strands":7}`)
-  save = `{"last_played":"coil-2","solved":`
-    + all_marks
-    + `,"unfinished":`
-    + all_work
-    + `,"trials":`
-    + all_trials
-    + "}"
-  expect save.contains(lead + value)
-  expect read_save(save.replace(lead + value, lead + junk))
-    == json.decode<Progress>(save.replace(lead + value, remains))
+test "a solved puzzle stays solved, and keeps its mark if it's started over" {
+  set_time_limit(120s)
+  tab = open_tab("/")
+  draw(tab, 1, 0, "ESESSWWNWNN")
+  tab.reload()
+  expect tab.is_visible("It's alive!") and tab.texts(css(".picker .is-solved")) == ["1"]
+  tab.click("Start over")
+  tab.reload()
+  expect shows_wire(tab, []) and tab.count(css("#board .magnet")) == 0
+  expect tab.texts(css(".picker .is-solved")) == ["1"]
+  tab.click("Spark")
+  tab.click("Lessons")
+  expect tab.address() == "/?puzzle=lesson-2"
 }
 
-const lesson_4 = catalog.Entry { shelf: :lessons, number: 4 }
-
-// Some work on Lesson 4, which has a strand, a 3 in A1 and these maybes.
-fn work_with(maybes: Str) -> Text { work[..work.size - 1] + `,"maybes":` + maybes + "}" }
-
-fn read_attempt(save: Str) -> Attempt {
-  progress = read_save(save) else panic("the test's save is an object")
-  progress.attempt_of(lesson_4, lesson_4.puzzle())
+test "two tabs share a puzzle, and don't disturb each other on different ones" {
+  set_time_limit(120s)
+  (one, two, other) = (open_tab("/"), open_tab("/"), open_tab("/?puzzle=lesson-2"))
+  draw(other, 0, 2, "N")
+  draw(one, 1, 0, "E")
+  draw(two, 2, 0, "S")
+  expect shows_wire(one, walk(1, 0, "ES")) and one.is_disabled("Undo")
+  expect shows_wire(other, walk(0, 2, "N")) and other.is_enabled("Undo")
 }
 
-fn read_sketch(saved: Str) -> Sketch {
-  attempt = read_attempt(`{"unfinished":{"lesson-4":` + saved + "}}")
-  expect not attempt.is_in_trial()
-  attempt.sketch
+test "saved work that breaks the rules is left out" {
+  tab = open_blank_tab()
+  strands = [
+    `{"from":{"x":1,"y":0},"heading":"west"}`,
+    `{"from":{"x":9,"y":0},"heading":"east"}`,
+    `{"from":{"x":1,"y":0},"heading":"east"}`,
+  ]
+  work = `{"strands":[` + strands.join(",") + `],"notes":[[{"x":0,"y":0},2]]}`
+  tab.store(
+    :local,
+    "copper-wire",
+    `{"last_played":"fuse-1","unfinished":{"lesson-1":` + work + "}}",
+  )
+  tab.visit("/")
+  expect shows_wire(tab, walk(1, 0, "E")) and numbers_shown(tab) == "1 1 0 1 1 1 0 1 1"
 }
 
-fn read_trial(beginning: Str, now: Str) -> Attempt {
-  read_attempt(`{"unfinished":{"lesson-4":` + now + `},"trials":{"lesson-4":` + beginning + "}}")
+test "a saved note that's out of range is left out, and costs nothing else" {
+  set_time_limit(120s)
+  bad = each("9", "4", "-4", "9007199254740991")
+  notes = [
+    `[{"x":0,"y":0},3]`,
+    `[{"x":1,"y":0},` + bad + "]",
+    `[{"x":2,"y":1},-3]`,
+    `[{"x":-1,"y":70},1]`,
+  ]
+  work = `{"strands":[{"from":{"x":1,"y":0},"heading":"south"}],"notes":[` + notes.join(",") + "]}"
+  tab = open_blank_tab()
+  tab.store(
+    :local,
+    "copper-wire",
+    `{"last_played":"lesson-4","solved":["lesson-1"],"unfinished":{"lesson-4":` + work + "}}",
+  )
+  tab.visit("/")
+  expect tab.texts(css(".picker .is-solved")) == ["1"]
+  expect shows_wire(tab, walk(1, 0, "S")) and numbers_shown(tab) == "3 . −1 1 1 −3 1 . −1"
+  tab.click("Start over")
+  tab.reload()
+  expect tab.texts(css(".picker .is-solved")) == ["1"]
 }
 
-fn sketch_with_no_maybes() -> Sketch {
-  var sketch = Sketch.drawn(lesson_4.puzzle().clues, walk(1, 0, "S"))
-  sketch.pencil(Cell { x: 0, y: 0 }, 3)
-  sketch
-}
-
-test "work that was saved before there were maybes and trials comes back as it was" {
-  expect read_sketch(work) == sketch_with_no_maybes()
-}
-
-test "a damaged maybe costs only its cell's maybes" {
-  damaged = each(
-    `[{"x":2,"y":1},[1,4]]`,
-    `[{"x":2,"y":1},[1,"0"]]`,
-    `[{"x":2,"y":1},[1,null]]`,
-    `[{"x":2,"y":1},[1e30]]`,
-    `[{"x":2,"y":1},[]]`,
-    `[{"x":2,"y":1},1]`,
-    `[{"x":2},[1]]`,
-    // These are on the penciled 3, on a clue and off the board.
-    `[{"x":0,"y":0},[1]]`,
-    `[{"x":1,"y":1},[1]]`,
-    `[{"x":-1,"y":70},[1]]`,
+test "one puzzle's unreadable work costs no other its work or its mark" {
+  set_time_limit(120s)
+  bad = each(
+    `{"strands":[{"from":{"x":1,"y":0},"heading":"up"}],"notes":[]}`,
+    `{"strands":[],"notes":[[{"x":0,"y":0},1e30]]}`,
     "null",
   )
-
-  var expected = sketch_with_no_maybes()
-  expected.set_maybes(Cell { x: 1, y: 0 }, Set.of([0, 1]))
-  expected.set_maybes(Cell { x: 1, y: 2 }, Set.of([-3]))
-  maybes = `[[{"x":1,"y":0},[1,0]],` + damaged + `,[{"x":1,"y":2},[-3]]]`
-  expect read_sketch(work_with(maybes)) == expected
+  good = `{"strands":[{"from":{"x":1,"y":0},"heading":"east"}],"notes":[]}`
+  tab = open_blank_tab()
+  tab.store(
+    :local,
+    "copper-wire",
+    `{"solved":["lesson-1"],"unfinished":{"lesson-4":` + bad + `,"lesson-2":` + good + "}}",
+  )
+  tab.visit("/?puzzle=lesson-4")
+  expect shows_wire(tab, []) and numbers_shown(tab) == ". . −1 1 1 . 1 . −1"
+  for _ in 0..3 { tab.press("h") }
+  tab.visit("/?puzzle=lesson-2")
+  expect shows_wire(tab, walk(1, 0, "E")) and tab.texts(css(".picker .is-solved")) == ["1"]
 }
 
-test "if no maybe can be read, the wire and the numbers still come back" {
-  expect read_sketch(work_with(each("null", "7", "[7]", `{"x":1}`))) == sketch_with_no_maybes()
+test "a damaged or repeated solved mark costs no other mark, and no work" {
+  bad = each("3", `"lesson-1"`)
+  good = `{"strands":[{"from":{"x":1,"y":0},"heading":"east"}],"notes":[]}`
+  tab = open_blank_tab()
+  tab.store(
+    :local,
+    "copper-wire",
+    `{"solved":["lesson-1",` + bad + `],"unfinished":{"lesson-2":` + good + "}}",
+  )
+  tab.visit("/?puzzle=lesson-2")
+  expect shows_wire(tab, walk(1, 0, "E")) and tab.texts(css(".picker .is-solved")) == ["1"]
 }
 
-const bare = `{"strands":[],"notes":[]}`
-
-test "if a trial's beginning can't be read, the board comes back as it stood, with no trial open" {
-  expect read_trial(bare, work).beginning == Sketch(lesson_4.puzzle().clues)
-  damaged = each("null", "7", "\{}", `{"strands":[]}`, `{"strands":[7],"notes":[]}`)
-  expect read_trial(damaged, work) == Attempt(sketch_with_no_maybes())
+test "a save that's cut short starts afresh with no notice, and the next move puts its text aside" {
+  cut_short = `{"solved":["lesson-1"`
+  tab = open_blank_tab()
+  tab.store(:local, "copper-wire", cut_short)
+  tab.visit("/")
+  expect tab.texts(css("h2")) == ["Lesson 1 One lap"]
+  expect tab.count(css(".is-solved")) == 0 and tab.count(role(:alert)) == 0
+  click_at(tab, 1.5, 0.0)
+  expect tab.stored(:local, "copper-wire.unread") == cut_short
+  tab.reload()
+  expect shows_wire(tab, walk(1, 0, "E"))
 }
 
-test "a damaged maybe in a trial's beginning doesn't cost the trial" {
-  var expected = sketch_with_no_maybes()
-  expected.set_maybes(Cell { x: 1, y: 2 }, Set.of([-3]))
-  beginning = work_with(`[[{"x":1,"y":0},[0,9]],[{"x":1,"y":2},[-3]]]`)
-  expect read_trial(beginning, bare).beginning == expected
+test "play goes on when nothing can be saved" {
+  tab = open_tab("/")
+  tab.set_storage_full(true)
+  draw(tab, 1, 0, "ESESSWWNWNN")
+  expect tab.is_visible("It's alive!")
 }
-
-test "a trial is lost with its puzzle's work" { expect read_trial(work, "null").is_untouched() }

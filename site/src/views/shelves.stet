@@ -1,8 +1,10 @@
 // Choosing a puzzle, and what's said about the one that's open.
 import icons { Icon }
+import ../address
 import ../catalog { Entry }
 import ../game
 import ../rules/deduction { Technique }
+import ../saving
 
 const numbers_in_a_row = 7
 
@@ -10,7 +12,7 @@ pub view Shelves() {
   <nav class="shelves" aria-label="Levels">
     for shelf in catalog.shelves key shelf {
       is_open = shelf == game.entry.shelf
-      entry = if is_open { game.entry } else { game.progress.first_unsolved(shelf) }
+      entry = if is_open { game.entry } else { saving.progress.first_unsolved(shelf) }
       <a href="?puzzle={entry.name()}" aria-current={if is_open { "true" } else { none }}>
         {shelf.title()}
       </a>
@@ -35,7 +37,7 @@ pub view Picker() {
     }
     for number in @first..=@last {
       entry = Entry { shelf: @shelf, number }
-      is_solved = game.progress.has_solved(entry)
+      is_solved = saving.progress.has_solved(entry)
       <a
         href="?puzzle={entry.name()}"
         class.is-solved={is_solved}
@@ -57,7 +59,7 @@ pub view Picker() {
 }
 
 pub view BadLinkNotice() {
-  if game.is_from_bad_link {
+  if address.is_from_bad_link {
     <p class="bad-link" role="alert">
       "That link names no puzzle, so here is {game.entry.label()}."
     </p>
