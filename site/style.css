@@ -8,12 +8,6 @@
   --board: #13211f;
   --copper: #eda268;
   --trial: #d3bcff;
-
-  /* A scrollbar that came and went with the messages would move the board during a drag. */
-  scrollbar-gutter: stable;
-
-  /* The browser would otherwise keep the rules in place as a message goes, and move the board. */
-  overflow-anchor: none;
 }
 
 body { background: #15110e; }

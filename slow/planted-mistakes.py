@@ -60,22 +60,22 @@ MISTAKES = [
      "trials.tests", "reach another tab"),
     ("game.stet", "if @attempt == before", "if @attempt.sketch == before.sketch",
      "trial_model.tests", "a plain model"),
-    ("app.stet", "@scrolled_at_press = distance_scrolled()\n      keys",
-     "if not event.ctrl { @scrolled_at_press = distance_scrolled() }\n      keys",
-     "views/board.tests", "had cleared a fault"),
+    ("views/steady.stet", "on.keydown={keep_length()}",
+     "on.keydown={if not event.ctrl { keep_length() }}",
+     "views/steady.tests", "had cleared a fault"),
     ("game.stet", "can_wire_up = @has_pad and ", "can_wire_up = ",
      "wiring.tests", "teach drawing"),
     ("game.stet", "not @is_solved and @sketch.has_every_number()", "@sketch.has_every_number()",
      "wiring.tests", "under wrong numbers"),
     ("game.stet", "if @can_wire_up {", "if @has_pad {",
      "wiring.tests", "W waits"),
-    ("app.stet", "@scrolled_at_press = distance_scrolled()\n      keys",
-     'if event.key != "w" { @scrolled_at_press = distance_scrolled() }\n      keys',
-     "views/board.tests", "when W takes"),
-    ("../style.css", "overflow-anchor: none", "overflow-anchor: auto",
-     "views/board.tests", "no key of the game"),
-    ("views/tools.stet", "prevent_scroll: true", "prevent_scroll: false",
-     "views/board.tests", "has the focus"),
+    ("views/steady.stet", "on.keydown={keep_length()}",
+     'on.keydown={if event.key != "w" { keep_length() }}',
+     "views/steady.tests", "when W takes"),
+    ("views/steady.css", "overflow-anchor: none", "overflow-anchor: auto",
+     "views/steady.tests", "no key of the game"),
+    ("views/steady.stet", "prevent_scroll: true", "prevent_scroll: false",
+     "views/steady.tests", "has the focus"),
     ("app.stet", "fingers.watch_for_pinch(event)", "if event.client_y > 283.0 { fingers.watch_for_pinch(event) }",
      "fingers.tests", "whatever follows"),
     ("pointer.stet", "if game.before_stroke != game.attempt { has_changed_wire = true }", "has_changed_wire = true",

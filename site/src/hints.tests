@@ -46,18 +46,11 @@ test "a hint goes when the sketch changes, when the puzzle does, and on Escape" 
   }
 }
 
-test "a drag that closes a hint lays no stray wire, when the page was scrolled to read it" {
-  set_time_limit(120s)
-  tab = open_tab("/?puzzle=turbine-1")
+test "Close the hint gives the focus to Hint" {
+  tab = open_tab("/")
   tab.click("Hint")
-  tab.click("Explain")
-  tab.scroll_by(css(".reasons"), 0.0, 70.0)
-
-  // A finger slides straight across the screen, where `draw` would aim at each peg afresh.
-  tab.finger_down(css("#board"), 0.0, 600.0)
-  tab.finger_move(css("#board"), 400.0, 600.0)
-  tab.finger_up()
-  expect shows_wire(tab, walk(0, 6, "EEEE"))
+  tab.press_in("Close the hint", "enter")
+  expect tab.count(css(".nudge")) == 0 and tab.is_focused("Hint")
 }
 
 test "hints undo mistakes, and can finish a puzzle" {

@@ -1,5 +1,4 @@
 // A hint, as a card beside the board and as marks on it.
-import browser
 import icons { Icon }
 import ../hints
 import ../rules/deduction { Flaw }
@@ -7,13 +6,12 @@ import ../rules/grid { Cell, Strand }
 import ../words
 import ./faults { Spark, WrongEdge }
 import ./shapes
+import ./steady
 
 pub view HintCard() {
-  var main_button: HTMLElement? = none
-
   <section class="hint" class.is-open={hints.shown is not none} aria-label="Hints">
     <div class="buttons">
-      <button id="hint" on.mount={@main_button = element} on.click={hints.advance()}>
+      <button id="hint" on.click={hints.advance()}>
         <Icon name={icons.lightbulb}/>{hints.next_stage}
       </button>
       if hints.shown is not none {
@@ -22,9 +20,7 @@ pub view HintCard() {
           aria-label="Close the hint"
           on.click={
             hints.dismiss()
-
-            // `Window.focus` would scroll to the button, and so move the board.
-            @main_button?.focus(prevent_scroll: true)
+            steady.pass_focus("hint")
           }
         >
           <Icon name={icons.x}/>

@@ -7,11 +7,8 @@
 
 .frame.is-in-trial { outline: 2px dashed var(--trial); outline-offset: 2px; }
 
-/* It lies on the frame and takes no room, so nothing moves when it comes or goes. */
-.trial-notice { position: relative; }
-
+/* It lies across the frame's lower edge. */
 .trial-notice p {
-  position: absolute;
   bottom: -0.6rem;
   left: 50%;
   translate: -50%;

@@ -51,7 +51,7 @@ pub view Board() {
         <Unfinished hovered={@hovered}/>
       }
     </svg>
-    <div class="trial-notice" aria-live="polite">
+    <div class="trial-notice takes-no-room" aria-live="polite">
       if game.attempt.is_in_trial() { <p>"A trial is open."</p> }
     </div>
     <p class="sr-only" id="selection" aria-live="polite">

@@ -60,9 +60,6 @@ p {
   color: #d8ccc0;
 }
 
-/* It keeps its room, or on a narrow screen the board would jump up at the winning move. */
-.is-unsaid { visibility: hidden; }
-
 .bad-link {
   padding: 0.5rem 0.75rem;
   border: 1px solid #eda26866;

@@ -80,7 +80,7 @@ pub view Introduction() {
       <p>{lesson.advice}</p>
     } else if game.entry.shelf is :level(level) {
       <h2><small>"{level.size} × {level.size} "</small>{game.entry.label()}</h2>
-      <p class.is-unsaid={game.is_solved}>
+      <p class.keeps-its-room={game.is_solved}>
         "{game.puzzle.deductions.size} numbers are missing. {needs(level.hardest)}"
       </p>
     }

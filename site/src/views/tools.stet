@@ -1,10 +1,10 @@
 // The buttons that go with the board.
-import browser
 import icons { Icon }
 import ../game
 import ../rules/grid { most_laps }
 import ../rules/sketch { Note }
 import ../words
+import ./steady
 
 pub view Tools() {
   <div class="tools">
@@ -76,14 +76,12 @@ view MaybeSwitch() {
 
 // Try and Keep are one button, so that the focus has somewhere to stay.
 view Trial() {
-  var main_button: HTMLElement? = none
   live is_open = game.attempt.is_in_trial()
 
   <div class="trial" role="group" aria-label="Trial">
     <button
       id="trial"
       disabled={game.is_solved}
-      on.mount={@main_button = element}
       on.click={if @is_open { game.keep_trial() } else { game.open_trial() }}
     >
       if @is_open { "Keep" } else { "Try" }
@@ -92,9 +90,7 @@ view Trial() {
       <button
         on.click={
           game.drop_trial()
-
-          // `Window.focus` would scroll to the button, and so move the board.
-          @main_button?.focus(prevent_scroll: true)
+          steady.pass_focus("trial")
         }
       >
         "Drop"
