@@ -62,7 +62,7 @@ main {
   .bench, .about { gap: 0.9rem; }
 }
 
-/* A phone that's held sideways has the tools beside the board. tools.css has the same query. */
+/* A phone that's held sideways has the tools beside the board. */
 @media (34rem <= width < 64rem) and (height <= 30rem) {
   .page {
     /* Unlike dvh, svh stays the same as the browser's bars slide away. */
@@ -85,4 +85,7 @@ main {
   .hint { grid-area: hint; }
   .status-line { grid-area: status; }
   .guide { grid-area: guide; }
+
+  /* The pad takes two rows to keep its keys wide. */
+  .tools { --pad-width: 100%; --pad-columns: 4; --wire-up-flex: 1 0 calc(100% - 7rem); }
 }

@@ -5,17 +5,19 @@
   gap: 0.5rem;
 }
 
+/* style.css sets the variables in the next two rules where the tools are beside the board. */
+
 /* It leaves room in its row for Wire it up and nothing else, unless its keys would be too narrow. */
 .pad {
   display: grid;
-  flex: 1 1 max(17rem, 100% - 7rem);
-  grid-template-columns: repeat(8, 1fr);
+  flex: 1 1 var(--pad-width, max(17rem, 100% - 7rem));
+  grid-template-columns: repeat(var(--pad-columns, 8), 1fr);
   gap: 0.3rem;
 }
 
 /* On a phone its label takes two lines, since another row of tools would hide the board's message. */
 .wire-up {
-  flex: 0 0 clamp(3rem, 100% - 22rem, 6rem);
+  flex: var(--wire-up-flex, 0 0 clamp(3rem, 100% - 22rem, 6rem));
   padding: 0 0.4rem;
   font-size: 0.9rem;
   line-height: 1.1;
@@ -58,9 +60,3 @@ button { height: 2.75rem; }
 
 .maybe-switch input { margin: 0; }
 .maybe-switch.is-on { color: var(--copper); }
-
-/* Beside the board, on a phone that's held sideways, the pad takes two rows to keep its keys wide. */
-@media (34rem <= width < 64rem) and (height <= 30rem) {
-  .pad { flex-basis: 100%; grid-template-columns: repeat(4, 1fr); }
-  .wire-up { flex: 1 0 calc(100% - 7rem); }
-}
