@@ -11,7 +11,7 @@ MISTAKES = [
     ("views/parts.stet", "data-laps={number}", "data-laps={number.map(n => -n)}",
      "address.tests", "the address names"),
     ("views/shapes.stet", "% 2 == 0)", "% 2 == 1)",
-     "game.tests", "passing over"),
+     "views/board.tests", "passing over"),
     ("views/advice.stet", "for failure in survey.failures key", "for failure in survey.failures[..1] key",
      "hints.tests", "a dead end"),
     ("views/advice.stet", "<Edge strand={strand}/>", "<WrongEdge strand={strand}/>",
@@ -22,11 +22,11 @@ MISTAKES = [
      "views/status.tests", "tagged as negative"),
     ("views/shapes.stet", "{cell.x * pitch + pitch / 2} {cell.y * pitch + pitch / 2}",
      "{cell.y * pitch + pitch / 2} {cell.x * pitch + pitch / 2}",
-     "app.tests", "where its name says"),
+     "views/board.tests", "where its name says"),
     ("views/parts.stet", '"{i + 1}"', '"{i}"',
-     "app.tests", "where its name says"),
+     "views/board.tests", "where its name says"),
     ("views/shelves.stet", "needs(level.hardest)", "needs(:steps)",
-     "app.tests", "what it needs"),
+     "views/shelves.tests", "what it needs"),
     ("views/faults.stet", "{peg.x * pitch} {peg.y * pitch}", "{peg.y * pitch} {peg.x * pitch}",
      "views/status.tests", "on its own peg"),
     ("views/faults.stet", "shapes.wire(sketch, strands)", "shapes.wire(sketch, strands[1..])",

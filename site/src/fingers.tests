@@ -1,6 +1,6 @@
 // What one finger or several do to the board, on a phone.
 import random { Rng }
-import test_tabs { BrowserTab, css }
+import test_tabs { BrowserTab, css, open_tab }
 import ./player { open_puzzle, point, read_out, shows_wire }
 import ./rules/helpers { walk }
 import ./rules/setter
@@ -56,6 +56,22 @@ test "a second finger calls off a tap, but not a drag that has laid wire" {
   expect shows_wire(tab, walk(1, 3, "EEE"))
   tab.click("Undo")
   expect shows_wire(tab, []) and tab.is_disabled("Undo")
+}
+
+test "a drag that has laid wire ignores a second finger, and keeps that wire if it's interrupted" {
+  tab = open_tab("/")
+  board = css("#board")
+  tab.finger_down(board, 100.0, 0.0)
+  tab.finger_move(board, 200.0, 0.0)
+  tab.finger_down(board, 50.0, 300.0, finger: 2)
+  tab.finger_move(board, 200.0, 300.0, finger: 2)
+  tab.finger_up(finger: 2)
+  tab.finger_move(board, 200.0, 100.0)
+  tab.cancel_touch()
+  expect shows_wire(tab, walk(1, 0, "ES"))
+  expect tab.count(css("#board .slack")) == 0
+  tab.click("Undo")
+  expect shows_wire(tab, [])
 }
 
 // A peg, or the middle of an edge or a cell, in Turbine.

@@ -19,22 +19,6 @@ test "each drag is one step to undo, and so is starting over" {
   expect shows_wire(tab, walk(1, 0, "ESES"))
 }
 
-test "a second finger is ignored, and an interrupted drag keeps its wire" {
-  tab = open_tab("/")
-  board = css("#board")
-  tab.finger_down(board, 100.0, 0.0)
-  tab.finger_move(board, 200.0, 0.0)
-  tab.finger_down(board, 50.0, 300.0, finger: 2)
-  tab.finger_move(board, 200.0, 300.0, finger: 2)
-  tab.finger_up(finger: 2)
-  tab.finger_move(board, 200.0, 100.0)
-  tab.cancel_touch()
-  expect shows_wire(tab, walk(1, 0, "ES"))
-  expect tab.count(css("#board .slack")) == 0
-  tab.click("Undo")
-  expect shows_wire(tab, [])
-}
-
 test "Undo doesn't reach back into another puzzle" {
   tab = open_tab("/")
   draw(tab, 1, 0, "ES")
@@ -65,22 +49,6 @@ test "Undo in the middle of a drag ends it, and takes it back" {
   point(tab, 3.0, 1.0)
   tab.pointer_up()
   expect shows_wire(tab, [])
-}
-
-test "an icon button says what it does" {
-  tab = open_tab("/")
-  draw(tab, 1, 0, "E")
-  tab.hover("Start over")
-  expect test_tabs.becomes_true(1s, () => tab.texts(test_tabs.role(:tooltip)) == ["Start over"])
-}
-
-test "one wire is drawn passing over the other at a crossing" {
-  tab = open_tab("/?puzzle=lesson-3")
-  bridge = css("#board .bridge:not(.dull) .core")
-  draw(tab, 1, 0, "ESSWNE")
-  expect tab.attribute(bridge, "d") == ""
-  draw(tab, 2, 1, "E")
-  expect tab.attribute(bridge, "d") == "M178 100L222 100"
 }
 
 test "a solved board takes no drag, key or pencil" {

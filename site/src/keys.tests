@@ -1,6 +1,8 @@
 import random
 import test_tabs { css, open_tab, wait }
-import ./player { click_at, hold, numbers_shown, pick, read_out, shows_wire, write_in }
+import ./player {
+  click_at, hold, maybes_shown, numbers_shown, pick, read_out, shows_wire, write_in,
+}
 import ./rules/helpers { walk }
 
 with test_tabs
@@ -122,6 +124,13 @@ test "a negative number stays negative while its digit is held" {
   expect numbers_shown(tab) == spark_1
   tab.press("1")
   expect read_out(tab) == "B2, penciled 1." and tab.count(css(".has-fault")) == 1
+}
+
+test "a key that's held down flips the Maybe switch or a maybe just once" {
+  tab = open_tab("/?puzzle=lesson-4")
+  tab.press_in(css("#board"), "right")
+  for key in ["m", "2"] { hold(tab, key, 1) }
+  expect maybes_shown(tab, "A1") == "2"
 }
 
 test "each stage of a hint takes a fresh press, of H or of Enter on its button" {

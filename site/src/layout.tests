@@ -1,7 +1,7 @@
 // Where the board and its tools are, in windows of different shapes.
 import random
-import test_tabs { BrowserTab, css }
-import ./player { draw, expect_in_window, open_puzzle }
+import test_tabs { BrowserTab, css, open_tab }
+import ./player { draw, expect_in_window, open_puzzle, write_in, write_maybes }
 
 with test_tabs
 
@@ -44,6 +44,35 @@ test "an upright phone and a laptop have their tools under the board" {
   tab = open_puzzle("turbine-3", width, height)
   board = tab.bounding_box(css("#board"))
   expect board.width == across and tab.bounding_box(css(".tools")).y > board.y + board.height
+}
+
+test "the page fits a phone, and the board and its pad fit a laptop" {
+  tab = open_tab("/?puzzle=dynamo-10")
+  pad = tab.bounding_box(css(".pad"))
+  expect pad.y + pad.height <= 800.0
+  tab.resize(each(320, 390, 900), 700)
+  expect not tab.overflows_horizontally(css("html"))
+}
+
+test "on an upright phone, the board and its tools stay in view and in place as they're used" {
+  set_time_limit(120s)
+  tab = open_puzzle("turbine-3", 390, 800)
+  places = tab.bounding_boxes(css("#board, .pad button, .history"))
+  write_maybes(tab, 2, 2, "−3 −2 −1 0 1 2 3")
+  for step in ["Maybe", "Maybe", "Try", "B1", "Start over", "Undo"] {
+    if step == "B1" { write_in(tab, 1, 0, "1") } else { tab.click(step) }
+    expect tab.bounding_boxes(css("#board, .pad button, .history")) == places
+    expect_in_window(tab, css("#board, .tools button, .tools label, .trial-notice p"), 390, 800)
+  }
+}
+
+test "on an upright phone, Wire it up is in view with the other tools, and its label fits" {
+  tab = open_puzzle("turbine-3", 390, 800)
+  for step in ["Try", "Drop"] {
+    tab.click(step)
+    expect tab.is_visible("Wire it up") and not tab.overflows_horizontally(css(".wire-up"))
+    expect_in_window(tab, css("#board, .tools button, .tools label"), 390, 800)
+  }
 }
 
 // The smallest is an early iPhone's, and the narrow layout ends at 896 px.

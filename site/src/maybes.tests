@@ -95,18 +95,6 @@ test "M flips the switch, which goes with the pad and is off whenever a puzzle o
   expect tab.count(css(".pad, .maybe-switch")) == 0
 }
 
-test "a key that's held down flips the switch or a maybe just once" {
-  tab = open_tab("/?puzzle=lesson-4")
-  tab.press_in(css("#board"), "right")
-  for key in ["m", "2"] {
-    tab.key_down(key)
-    tab.key_repeat(key)
-    tab.key_up(key)
-  }
-
-  expect maybes_shown(tab, "A1") == "2"
-}
-
 test "maybes reach another tab and outlast a reload, until the puzzle is solved" {
   set_time_limit(120s)
   (one, two) = (open_tab("/?puzzle=lesson-4"), open_tab("/?puzzle=lesson-4"))

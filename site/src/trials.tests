@@ -1,8 +1,8 @@
 import test_tabs { BrowserTab, css, open_tab }
 import ./catalog { Entry }
 import ./player {
-  begin_drag, draw, expect_in_window, has_mark, maybes_shown, numbers_shown, open_puzzle, pick,
-  point, read_out, shows_wire, trace_path, write_in, write_maybes,
+  begin_drag, draw, has_mark, maybes_shown, numbers_shown, open_puzzle, pick, point, read_out,
+  shows_wire, trace_path, write_in, write_maybes,
 }
 import ./rules/helpers { walk }
 
@@ -188,30 +188,17 @@ test "the focus stays on the trial's buttons as they come and go" {
   expect tab.is_focused("Try")
 }
 
-test "Start over clears maybes and a trial, and on a phone the board stays in view and in place" {
+test "Start over clears maybes and a trial, and one Undo brings both back" {
   set_time_limit(120s)
-  tab = open_puzzle("turbine-3", 390, 800)
-  (clues, places) = (numbers_shown(tab), tab.bounding_boxes(css("#board, .pad button, .history")))
+  tab = open_puzzle("turbine-3")
+  clues = numbers_shown(tab)
   write_maybes(tab, 2, 2, "−3 −2 −1 0 1 2 3")
   expect tab.is_enabled("Start over")
-  for step in ["Maybe", "Maybe", "Try", "B1", "Start over", "Undo"] {
-    if step == "B1" { write_in(tab, 1, 0, "1") } else { tab.click(step) }
-    expect tab.bounding_boxes(css("#board, .pad button, .history")) == places
-    expect_in_window(tab, css("#board, .tools button, .tools label, .trial-notice p"), 390, 800)
-    if step == "Start over" {
-      expect not is_in_trial(tab) and numbers_shown(tab) == clues and tab.count(css(".maybes")) == 0
-    }
-  }
-
+  tab.click("Try")
+  write_in(tab, 1, 0, "1")
+  tab.click("Start over")
+  expect not is_in_trial(tab) and numbers_shown(tab) == clues and tab.count(css(".maybes")) == 0
+  tab.click("Undo")
   expect is_in_trial(tab) and maybes_shown(tab, "C3") == "−3 −2 −1 0 1 2 3"
   expect tab.texts(css(".on-trial")) == ["1"] and tab.count(css(".on-trial[data-cell=B1]")) == 1
-}
-
-test "Controls lists the keys for maybes and trials, and opens at its top on a phone" {
-  tab = open_puzzle("lesson-1", 390, 800)
-  tab.click("Controls")
-  expect tab.bounding_box(css("dialog h2")).y >= tab.bounding_box(css("dialog")).y
-  expect tab.texts(css("dl.shortcuts dt"))[1..5]
-    == ["Turn Maybe on or off", "Try: open a trial", "Keep the trial", "Drop the trial"]
-  expect tab.texts(css("dl.shortcuts dd"))[1..5] == ["M", "T", "K", "D"]
 }

@@ -1,7 +1,6 @@
 import test_tabs { BrowserTab, css, open_tab }
 import ./player {
-  begin_drag, draw, expect_in_window, has_mark, numbers_shown, open_puzzle, point, shows_wire,
-  write_in, write_maybes,
+  begin_drag, draw, has_mark, numbers_shown, open_puzzle, point, shows_wire, write_in, write_maybes,
 }
 import ./rules/grid { Strand }
 import ./rules/helpers { walk }
@@ -131,15 +130,9 @@ test "the lessons that teach drawing have no such button, and W does nothing the
   expect not tab.is_visible("Wire it up") and shows_wire(tab, []) and tab.is_disabled("Undo")
 }
 
-test "on a phone the button is in view with the other tools, and finishes what hints began" {
+test "a press finishes a Turbine whose numbers came from hints" {
   set_time_limit(120s)
   tab = open_puzzle("turbine-3", 390, 800)
-  for step in ["Try", "Drop"] {
-    tab.click(step)
-    expect tab.is_visible("Wire it up") and not tab.overflows_horizontally(css(".wire-up"))
-    expect_in_window(tab, css("#board, .tools button, .tools label"), 390, 800)
-  }
-
   for _ in 0..29 * 3 { tab.press("h") }
   expect tab.count(css(".penciled")) == 29 and shows_wire(tab, [])
   tab.press("h")
@@ -188,11 +181,4 @@ test "a press reaches another tab, and one that solves the puzzle ends the trial
   for tab in [one, two] {
     expect shows_wire(tab, two_loops()) and tab.is_visible("A trial is open.")
   }
-}
-
-test "Controls lists the key" {
-  tab = open_tab("/")
-  tab.click("Controls")
-  expect tab.texts(css("dl.shortcuts dt"))[5] == "Wire it up"
-  expect tab.texts(css("dl.shortcuts dd"))[5] == "W"
 }

@@ -47,3 +47,19 @@ test "the edge under the mouse is lit, until the mouse moves to a cell or off th
     expect tab.count(css(".hovered")) == 0
   }
 }
+
+test "each cell is drawn where its name says" {
+  tab = open_tab("/?puzzle=lesson-4")
+  expect tab.texts(css("#board .coordinates text")) == ["A", "1", "B", "2", "C", "3"]
+  expect tab.texts(css("#board .cell[data-cell=C1][transform='translate(250 50)']")) == ["−1"]
+  expect tab.texts(css("#board .cell[data-cell=A3][transform='translate(50 250)']")) == ["1"]
+}
+
+test "one wire is drawn passing over the other at a crossing" {
+  tab = open_tab("/?puzzle=lesson-3")
+  bridge = css("#board .bridge:not(.dull) .core")
+  draw(tab, 1, 0, "ESSWNE")
+  expect tab.attribute(bridge, "d") == ""
+  draw(tab, 2, 1, "E")
+  expect tab.attribute(bridge, "d") == "M178 100L222 100"
+}
