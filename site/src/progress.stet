@@ -1,4 +1,5 @@
-// What's kept between visits. Puzzles aren't saved, since each can be set again from its name.
+// What's kept between visits. A save is a Progress, as JSON, which holds the player's work under
+// each puzzle's name. Puzzles aren't saved, since each can be set again from its name.
 import json { Json }
 import ./catalog { Entry, Shelf }
 import ./rules/attempt { Attempt }
@@ -6,6 +7,8 @@ import ./rules/grid { Cell, Strand }
 import ./rules/position { Position }
 import ./rules/puzzle { Puzzle }
 import ./rules/sketch { Note, Sketch }
+
+part rescue, proofs/progress
 
 // A puzzle that's in `solved` and not in `unfinished` is shown with its answer laid.
 pub type Progress {
@@ -22,15 +25,6 @@ pub Progress is Json
 data Work { strands: List<Strand>, notes: List<(Cell, Int)>, maybes: Map<Cell, Set<Note>> = Map() }
 
 Work is Json
-
-spec fn Work.is_record_of(self, sketch: Sketch) -> Bool {
-  (every strand: Strand { @strands.has(strand) == sketch.strands.has(strand) })
-    and (every cell: Cell { @maybes.get(cell) == sketch.maybes.get(cell) })
-    and (every saved in @notes { sketch.notes.get(saved.0) is some(note) and note == saved.1 })
-    and every cell, _ in sketch.notes {
-      any saved in @notes { saved.0 == cell }
-    }
-}
 
 fn Work.of(sketch: Sketch) -> Work {
   claim result.is_record_of(sketch)
@@ -84,45 +78,6 @@ fn Work.sketch(self, clues: Position) -> Sketch {
 }
 
 pub fn Progress.new() -> Progress { Progress {} }
-
-// If the last puzzle's name, a solved mark, a puzzle's work or a trial's beginning can't be read,
-// that's all that is lost.
-pub fn read_save(text: Str) -> Progress? {
-  if json.try_decode<Progress>(text) is some(whole) { return whole }
-  save = try json.try_decode<json.Tree>(text)
-  if save is not :object(_) { return none }
-  var progress = Progress { last_played: save.at("last_played").as_text() else "" }
-  for mark in save.list_at("solved") else [] {
-    if mark.as_text() is some(name) { progress.solved.add(name) }
-  }
-
-  progress.unfinished = read_works(save, "unfinished")
-  progress.trials = read_works(save, "trials")
-  progress
-}
-
-fn read_works(save: json.Tree, field: Str) -> Map<Text, Work> {
-  var found = Map<Text, Work>()
-  if save.get(field) is some(:object(works)) {
-    for i, name in works.names { found[name] = read_work(copy works.values[i]) else continue }
-  }
-
-  found
-}
-
-// A damaged maybe takes the rest of its cell's with it, since they might leave out the true number.
-fn read_work(take tree: json.Tree) -> Work? {
-  maybes = tree.remove("maybes")
-  var work = try json.try_decode<Work>(tree.json())
-  if maybes is some(:list(cells)) {
-    for saved in cells {
-      (cell, numbers) = json.try_decode<(Cell, Set<Note>)>(saved.json()) else continue
-      work.maybes[cell] = numbers
-    }
-  }
-
-  work
-}
 
 pub fn Progress.has_solved(self, entry: Entry) -> Bool { @solved.has(entry.name()) }
 
@@ -237,88 +192,4 @@ pub fn Progress.attempt_of(self, entry: Entry, puzzle: Puzzle) -> Attempt {
   attempt.open_trial(puzzle)
   attempt.redraw(sketch, puzzle)
   attempt
-}
-
-// Nothing calls this. It's here for its claim: whatever else has been saved, work comes back as it
-// was, except that a solved puzzle's pencil marks and maybes are dropped. No trial comes back that
-// wasn't open.
-pub fn work_comes_back(
-  take progress: Progress,
-  entry: Entry,
-  puzzle: Puzzle,
-  attempt: Attempt,
-) -> ProofOnly<Bool> {
-  require attempt.sketch.clues == puzzle.clues
-  claim result
-
-  sketch = attempt.sketch
-  is_solved = sketch.solves(puzzle)
-  progress.record(entry, attempt, is_solved)
-  reopened = progress.attempt_of(entry, puzzle)
-  back = reopened.sketch
-  proof_only(
-    have_same_wire(back, sketch)
-      and (not reopened.is_in_trial() or (attempt.is_in_trial() and not is_solved))
-      and if is_solved {
-        back.notes.is_empty() and back.maybes.is_empty()
-      } else {
-        have_same_notes(back, sketch)
-      }
-  )
-}
-
-// Nothing calls this either. It claims that Drop gives back the board that the trial began with,
-// after any boards that leave the puzzle unsolved, each of which may be saved and opened again.
-pub fn drop_goes_back(
-  take progress: Progress,
-  entry: Entry,
-  puzzle: Puzzle,
-  first: Sketch,
-  steps: [(Sketch, Bool)],
-) -> ProofOnly<Bool> {
-  proved require is_unsolved(first, puzzle) and every step in steps { is_unsolved(step.0, puzzle) }
-  claim result
-
-  var attempt = Attempt(first)
-  attempt.open_trial(puzzle)
-  for (board, is_reopened) in steps {
-    invariant has_trial_from(attempt, first)
-
-    attempt.redraw(board, puzzle)
-    prove has_trial_from(attempt, first) and is_unsolved(attempt.sketch, puzzle)
-    is_solved = attempt.sketch.solves(puzzle)
-    prove not is_solved
-    progress.record(entry, attempt, is_solved)
-    prove progress.trials.get(entry.name()) is some(trial) and trial.is_record_of(first)
-    if is_reopened { attempt = progress.attempt_of(entry, puzzle) }
-  }
-
-  attempt.drop_trial()
-  proof_only(have_same_wire(attempt.sketch, first) and have_same_notes(attempt.sketch, first))
-}
-
-spec fn has_trial_from(attempt: Attempt, first: Sketch) -> Bool {
-  attempt.beginning is some(beginning)
-    and have_same_wire(beginning, first)
-    and have_same_notes(beginning, first)
-}
-
-proof fn same_wire_is_unsolved(one: Sketch, other: Sketch, puzzle: Puzzle) {
-  claim if have_same_wire(one, other) and one.is_drawing_of(puzzle.answer) {
-    other.is_drawing_of(puzzle.answer)
-  }
-}
-
-spec fn is_unsolved(sketch: Sketch, puzzle: Puzzle) -> Bool {
-  sketch.clues == puzzle.clues and not sketch.is_drawing_of(puzzle.answer)
-}
-
-spec fn have_same_wire(one: Sketch, other: Sketch) -> Bool {
-  every strand: Strand { one.strands.has(strand) == other.strands.has(strand) }
-}
-
-spec fn have_same_notes(one: Sketch, other: Sketch) -> Bool {
-  every cell: Cell {
-    one.notes.get(cell) == other.notes.get(cell) and one.maybes.get(cell) == other.maybes.get(cell)
-  }
 }
