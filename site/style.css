@@ -41,15 +41,15 @@ h2, h3 { font-family: var(--font-heading); }
 
 main {
   display: grid;
-  grid-template: "bench about" auto "bench notes" 1fr / var(--board-width) minmax(0, 1fr);
+  grid-template: "bench about" auto "bench messages" 1fr / var(--board-width) minmax(0, 1fr);
   gap: 1.25rem 3rem;
 }
 
 .bench { grid-area: bench; }
 .about { grid-area: about; }
-.notes { grid-area: notes; }
+.messages { grid-area: messages; }
 
-.bench, .about, .notes {
+.bench, .about, .messages {
   display: flex;
   flex-direction: column;
   gap: 1.25rem;
@@ -58,7 +58,7 @@ main {
 @media (width < 56rem) {
   .page { grid-template-columns: minmax(0, 36rem); gap: 0.9rem; }
   .masthead h1 { font-size: 1.35rem; }
-  main { grid-template: "about" "bench" "notes" / minmax(0, 1fr); gap: 1rem; }
+  main { grid-template: "about" "bench" "messages" / minmax(0, 1fr); gap: 1rem; }
   .bench, .about { gap: 0.9rem; }
 }
 
@@ -79,7 +79,7 @@ main {
     gap: 0.9rem 1.5rem;
   }
 
-  .bench, .notes { display: contents; }
+  .bench, .messages { display: contents; }
   .frame { grid-area: board; }
   .tools { grid-area: tools; }
   .hint { grid-area: hint; }

@@ -34,7 +34,7 @@ view Page() {
         <Board/>
         <Tools/>
       </div>
-      <div class="notes">
+      <div class="messages">
         <Status/>
         if not game.is_solved { <HintCard/> }
         <Guide/>

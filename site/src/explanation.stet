@@ -40,23 +40,25 @@ pub fn remedy(hint: Hint) -> Text {
 // One line of an argument. If it rules a number out, the board can show how.
 pub data Reason { text: Text, failure: Failure? = none }
 
+// A side of the current, and how a cell there compares with the one across the wire.
+table Side | difference: Str {
+  right    | "one more"
+  left     | "one less"
+}
+
 // The argument for a hint that gives a number. Other hints have none.
 pub fn reasons(hint: Hint, numbers: Numbers) -> List<Reason> {
   match hint {
     :across(strand, cell, number) => {
       (side, source) = if cell == strand.right() {
-        ("right", strand.left())
+        (Side.right, strand.left())
       } else {
-        ("left", strand.right())
+        (Side.left, strand.right())
       }
 
-      change = if cell == strand.right() { "more" } else { "less" }
-      [
-        Reason {
-          text: "It's on the current's {side}, so it's one {change} than {name(source, numbers)}.",
-        },
-        conclusion(cell, number),
-      ]
+      text =
+        "It's on the current's {side.name}, so it's {side.difference} than {name(source, numbers)}."
+      [Reason { text }, conclusion(cell, number)]
     }
     :deduced(found) => argument(found, numbers)
     else => []
@@ -79,10 +81,9 @@ fn conclusion(cell: Cell, number: Int) -> Reason {
 fn describe_limits(survey: Survey, numbers: Numbers) -> List<Text> {
   (low, high) = (survey.limits.low, survey.limits.high)
   if low.is_across_battery {
-    change = if numbers.at(low.source) == low.number - 1 { "more" } else { "less" }
-    side = if change == "more" { "right" } else { "left" }
+    side: Side = if numbers.at(low.source) == low.number - 1 { :right } else { :left }
     return [
-      "The battery counts as wire, and this cell is on its current's {side}. That makes it one {change} than {name(low.source, numbers)}.",
+      "The battery counts as wire, and this cell is on its current's {side.name}. That makes it {side.difference} than {name(low.source, numbers)}.",
     ]
   }
 

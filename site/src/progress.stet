@@ -38,7 +38,7 @@ fn Work.sketch(self, clues: Position) -> Sketch {
   claim result.clues == clues
   claim every original: Sketch {
     if original.clues == clues and @is_record_of(original) {
-      have_same_wire(result, original) and have_same_notes(result, original)
+      have_same_wire(result, original) and have_same_notes_and_maybes(result, original)
     }
   }
 
@@ -141,7 +141,7 @@ fn Progress.sketch_of(self, entry: Entry, puzzle: Puzzle) -> Sketch {
   claim if @unfinished.get(entry.name()) is some(work) {
     every original: Sketch {
       if original.clues == puzzle.clues and work.is_record_of(original) {
-        have_same_wire(result, original) and have_same_notes(result, original)
+        have_same_wire(result, original) and have_same_notes_and_maybes(result, original)
       }
     }
   }

@@ -24,7 +24,7 @@ pub fn work_comes_back(
       and if is_solved {
         back.notes.is_empty() and back.maybes.is_empty()
       } else {
-        have_same_notes(back, sketch)
+        have_same_notes_and_maybes(back, sketch)
       }
   )
 }
@@ -56,13 +56,15 @@ pub fn drop_goes_back(
   }
 
   attempt.drop_trial()
-  proof_only(have_same_wire(attempt.sketch, first) and have_same_notes(attempt.sketch, first))
+  proof_only(
+    have_same_wire(attempt.sketch, first) and have_same_notes_and_maybes(attempt.sketch, first)
+  )
 }
 
 spec fn has_trial_from(attempt: Attempt, first: Sketch) -> Bool {
   attempt.beginning is some(beginning)
     and have_same_wire(beginning, first)
-    and have_same_notes(beginning, first)
+    and have_same_notes_and_maybes(beginning, first)
 }
 
 proof fn same_wire_is_unsolved(one: Sketch, other: Sketch, puzzle: Puzzle) {
@@ -79,7 +81,7 @@ spec fn have_same_wire(one: Sketch, other: Sketch) -> Bool {
   every strand: Strand { one.strands.has(strand) == other.strands.has(strand) }
 }
 
-spec fn have_same_notes(one: Sketch, other: Sketch) -> Bool {
+spec fn have_same_notes_and_maybes(one: Sketch, other: Sketch) -> Bool {
   every cell: Cell {
     one.notes.get(cell) == other.notes.get(cell) and one.maybes.get(cell) == other.maybes.get(cell)
   }

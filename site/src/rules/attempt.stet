@@ -44,7 +44,8 @@ pub fn Attempt.drop_trial(edit self) {
   if @beginning.take() is some(beginning) { @sketch = beginning }
 }
 
-// Every move comes through here. One that solves the puzzle keeps the trial, and ends it.
+// Puts this sketch on the board, as part of any open trial. If it solves the puzzle, that keeps the
+// trial and ends it.
 pub fn Attempt.redraw(edit self, take sketch: Sketch, puzzle: Puzzle) {
   require sketch.clues == @sketch.clues
   claim identical(@sketch, sketch)

@@ -13,17 +13,17 @@ pub table Level | title: Str | size: BoardSize | hardest: Technique | fewest_bla
   turbine       | "Turbine"  | 7               | :look_ahead        | 25
 }
 
-const most_attempts = 40
+const most_drafts = 40
 
 pub fn set_puzzle(level: Level, number: Int) -> Puzzle {
   claim result.size() == level.size
   claim every found in result.deductions { found.keeps_within(level.hardest) }
 
   var rng = random.stream(number, Int(level))
-  var puzzle = attempt(level, edit rng)
-  for _ in 1..most_attempts {
+  var puzzle = draft(level, edit rng)
+  for _ in 1..most_drafts {
     if is_worthy(puzzle, level) { break }
-    puzzle = attempt(level, edit rng)
+    puzzle = draft(level, edit rng)
   }
 
   puzzle
@@ -33,7 +33,8 @@ fn is_worthy(puzzle: Puzzle, level: Level) -> Bool {
   puzzle.count_uses(level.hardest) >= 2 and puzzle.deductions.size >= level.fewest_blanks
 }
 
-fn attempt(level: Level, edit rng: Rng) -> Puzzle {
+// A puzzle of this level, which may yet be too easy for it.
+fn draft(level: Level, edit rng: Rng) -> Puzzle {
   claim result.size() == level.size and result.hardest == level.hardest
 
   numbers = winder.wind(level.size, edit rng)

@@ -65,9 +65,9 @@ test "the board stays where it is, whatever a press does to the messages around 
   expect tab.is_visible("It's alive!") == (message == :win)
   scroll_to_end(tab)
   if target == "the board" { point(tab, 0.5, 1.0) } else { tab.hover(target) }
-  said = tab.texts(css(".notes"))
+  said = tab.texts(css(".messages"))
   expect_board_stays_through(tab, target, () => click_in_place(tab))
-  expect tab.texts(css(".notes")) != said
+  expect tab.texts(css(".messages")) != said
 }
 
 test "the board stays where it is as a trial opens and ends, by a press or by a key" {
@@ -96,9 +96,9 @@ test "the board stays where it is when Undo's key opens a trial that had cleared
   tab.press("t")
   draw(tab, 0, 0, "S")
   tab.press("d")
-  said = tab.texts(css(".notes"))
+  said = tab.texts(css(".messages"))
   expect_board_stays(tab, "ctrl+z")
-  expect tab.is_visible("A trial is open.") and tab.texts(css(".notes")) != said
+  expect tab.is_visible("A trial is open.") and tab.texts(css(".messages")) != said
 }
 
 test "the board stays where it is when W takes a fault and a hint away" {
@@ -108,9 +108,9 @@ test "the board stays where it is when W takes a fault and a hint away" {
   write_in(tab, 1, 2, "3")
   draw(tab, 1, 0, "SWN")
   tab.press("h")
-  notes = tab.bounding_box(css(".notes"))
+  messages = tab.bounding_box(css(".messages"))
   expect_board_stays(tab, "w")
-  expect tab.bounding_box(css(".notes")).height < notes.height
+  expect tab.bounding_box(css(".messages")).height < messages.height
 }
 
 test "the board stays where it is when Escape closes a hint, or H follows it" {
