@@ -11,12 +11,12 @@ import ./views/status { Status }
 import ./views/steady { SteadyPage }
 import ./views/tools { Tools }
 
-const config = site.Config { base: "./" }
+const config = site.Config { base: "./", stylesheets: ["style.css", "src/fingers.css"] }
 
 view Page() {
   <SteadyPage
     class="page dark"
-    style.touch-action={fingers.page_gestures}
+    class.is-drawing={fingers.is_drawing}
     on.pointerdown={fingers.watch_for_pinch(event)}
     on.keydown={keys.run_shortcut(event)}
   >

@@ -1,9 +1,8 @@
-// The rule for fingers, which tells drawing from a pinch.
+// The rule for fingers, which tells drawing from a pinch. fingers.css tells the browser its part.
 // - Only a finger that lands with no other down can draw.
 // - If a second lands before the first has changed any wire, the touch is left to the browser.
 // - If it lands later, it's ignored, and nothing zooms.
 import browser
-import ./game
 import ./pointer
 
 // The board asks this of each press. A mouse or a pen may always draw.
@@ -16,14 +15,8 @@ pub fn watch_for_pinch(event: PointerEvent) {
   }
 }
 
-// These two are values for `touch-action`, which says what the browser may do with a touch. On an
-// unsolved board, one finger draws where it would have scrolled.
-pub live board_gestures: Literal = if game.is_solved { "auto" } else { "pinch-zoom" }
-
-// A late second finger would otherwise zoom the board away from under the one that's drawing.
-pub live page_gestures: Literal = if @is_drawing { "none" } else { "auto" }
-
-live is_drawing = pointer.grip is some(grip) and grip.has_changed_wire
+// The page has the class `is-drawing` while this holds, for fingers.css.
+pub live is_drawing = pointer.grip is some(grip) and grip.has_changed_wire
 
 // Whether this finger landed while another was down, anywhere on the page. The browser keeps the
 // count, so a lift that the page never hears of can't leave the board locked.

@@ -34,7 +34,6 @@ pub view Board() {
       role="application"
       aria-label="The board. Arrow keys pick a cell, and with Shift they lay wire on its sides."
       tabindex="0"
-      style.touch-action={fingers.board_gestures}
       on.pointerdown={if fingers.may_draw(event) { pointer.press(event, spot_of(event)) }}
       on.pointermove={
         pointer.drag(event.id, spot_of(event))
